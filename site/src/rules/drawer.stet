@@ -1,0 +1,131 @@
+// Where everyone lies, and how a move shifts them. Nothing here knows about rumors.
+import ./cutlery { Utensil }
+
+pub data Spot { row: Int, column: Int }
+
+pub type Axis = row | column
+
+// A row or a column, counted from 0 at the top left.
+pub data Line { axis: Axis, index: Int }
+
+// A positive distance slides a row to the right, or a column down.
+pub data Move { line: Line, distance: Int }
+
+pub type Length = Int where it >= 1
+
+pub type Drawer {
+  pub readonly rows: Length,
+  pub readonly columns: Length,
+  pub readonly spots: Map<Utensil, Spot>,
+}
+  // Nobody falls out of the drawer, and nobody lands on anyone else.
+  claim every _, spot in @spots { 0 <= spot.row < @rows and 0 <= spot.column < @columns }
+  claim every a, here in @spots {
+    every b, there in @spots { a == b or here != there }
+  }
+
+pub fn Drawer.new(rows: Length, columns: Length) -> Drawer {
+  Drawer { rows, columns, spots: Map() }
+}
+
+// Reads a plan such as ["ada . pip", ". fern ."], in which a dot is an empty spot.
+pub fn Drawer.from_plan(plan: [Str]) -> Drawer {
+  var drawer = Drawer(plan.size, plan[0].words().list().size)
+  for row, names in plan {
+    for column, name in names.words().list() {
+      if name == "." { continue }
+      utensil = Utensil.from_name(name) else panic("nobody is called {name}")
+
+      // allow(slow-guard): a plan has a dozen names at most.
+      drawer.put(utensil, Spot { row, column })
+    }
+  }
+
+  drawer
+}
+
+pub fn Drawer.put(edit self, utensil: Utensil, spot: Spot) {
+  require 0 <= spot.row < @rows and 0 <= spot.column < @columns
+  require not @spots.has(utensil) and @spots.all((_, taken) => taken != spot)
+
+  @spots[utensil] = spot
+}
+
+pub fn Drawer.utensil_at(self, spot: Spot) -> Utensil? {
+  for utensil, taken in @spots {
+    if taken == spot { return utensil }
+  }
+
+  none
+}
+
+// How many spots there are along a row, or along a column.
+pub fn Drawer.length(self, axis: Axis) -> Length {
+  if axis == :row { @columns } else { @rows }
+}
+
+pub fn Spot.line(self, axis: Axis) -> Line {
+  Line { axis, index: if axis == :row { @row } else { @column } }
+}
+
+pub fn Line.holds(self, spot: Spot) -> Bool { spot.line(@axis) == self }
+
+pub fn Move.reversed(self) -> Move { Move { line: @line, distance: -@distance } }
+
+// Whether the move takes its line all the way round, or nowhere.
+pub fn Drawer.is_full_turn(self, move: Move) -> Bool {
+  move.distance.floor_mod(@length(move.line.axis)) == 0
+}
+
+// Where the move takes whatever lies at `spot`.
+pub fn Drawer.destination(self, spot: Spot, move: Move) -> Spot {
+  if not move.line.holds(spot) { return spot }
+  match move.line.axis {
+    :row => Spot { ..spot, column: wrap(spot.column, move.distance, @columns) }
+    :column => Spot { ..spot, row: wrap(spot.row, move.distance, @rows) }
+  }
+}
+
+fn wrap(place: Int, distance: Int, length: Length) -> Int {
+  require 0 <= place < length
+  claim result == (place + distance).floor_mod(length)
+
+  ahead = place + distance.floor_mod(length)
+  if ahead < length { ahead } else { ahead - length }
+}
+
+pub fn Drawer.after(self, move: Move) -> Drawer {
+  claim result.rows == @rows and result.columns == @columns
+  claim every utensil: Utensil { result.spots.has(utensil) == @spots.has(utensil) }
+
+  // The line shifts by the distance and wraps at its ends, and the rest of the drawer stays put.
+  claim every utensil, spot in @spots {
+    result.spots[utensil]
+      == if move.line == Line { axis: :row, index: spot.row } {
+        Spot { row: spot.row, column: (spot.column + move.distance).floor_mod(@columns) }
+      } else if move.line == Line { axis: :column, index: spot.column } {
+        Spot { row: (spot.row + move.distance).floor_mod(@rows), column: spot.column }
+      } else {
+        spot
+      }
+  }
+
+  var spots = copy @spots
+  for _, edit spot in spots { spot = @destination(spot, move) }
+  Drawer { rows: @rows, columns: @columns, spots }
+}
+
+// Lines wrap as they slide, but the two ends of a line don't touch, and nor do corners.
+pub fn Drawer.touches(self, a: Utensil, b: Utensil) -> Bool {
+  here = @spots.get(a) else return false
+  there = @spots.get(b) else return false
+  (here.row - there.row).abs() + (here.column - there.column).abs() == 1
+}
+
+pub fn Drawer.nestles(self, a: Utensil, b: Utensil) -> Bool {
+  a.kind == :spoon and b.kind == :spoon and @touches(a, b)
+}
+
+pub fn Drawer.is_nestled(self, utensil: Utensil) -> Bool {
+  Utensil.all.any(other => @nestles(utensil, other))
+}
