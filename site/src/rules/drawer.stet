@@ -119,7 +119,8 @@ pub fn Drawer.after(self, move: Move) -> Drawer {
 pub fn Drawer.touches(self, a: Utensil, b: Utensil) -> Bool {
   here = @spots.get(a) else return false
   there = @spots.get(b) else return false
-  (here.row - there.row).abs() + (here.column - there.column).abs() == 1
+  (here.row == there.row and (here.column - there.column).abs() == 1)
+    or (here.column == there.column and (here.row - there.row).abs() == 1)
 }
 
 pub fn Drawer.nestles(self, a: Utensil, b: Utensil) -> Bool {

@@ -1,0 +1,44 @@
+// All that anyone knows is kept in one log of whispers, which only ever grows.
+import ./cutlery { Rumor, Utensil }
+import ./drawer { Drawer }
+
+// The first time that `listener` heard `rumor`. There's no teller if it was known from the start.
+pub data Whisper { rumor: Rumor, teller: Utensil?, listener: Utensil, move_number: Int }
+
+pub fn Whisper.tells(self, utensil: Utensil, rumor: Rumor) -> Bool {
+  @listener == utensil and @rumor == rumor
+}
+
+pub fn knows(log: [Whisper], utensil: Utensil, rumor: Rumor) -> Bool {
+  log.any(whisper => whisper.tells(utensil, rumor))
+}
+
+// The rumor that the utensil learned last.
+pub fn newest(log: [Whisper], utensil: Utensil) -> Rumor? {
+  claim (result is none) == every whisper in log { whisper.listener != utensil }
+  claim if result is some(rumor) {
+    any i in 0..log.size {
+      log[i].tells(utensil, rumor) and every j in i + 1..log.size { log[j].listener != utensil }
+    }
+  }
+
+  log.last_where(whisper => whisper.listener == utensil)?.rumor
+}
+
+// Whether entry `at` could really have been said: its teller had already heard the rumor, lay
+// beside the listener, and isn't a knife.
+pub spec fn is_genuine(drawer: Drawer, log: [Whisper], at: Int) -> Bool {
+  log[at].teller is some(teller)
+    and teller.kind != :knife
+    and drawer.touches(teller, log[at].listener)
+    and any earlier in 0..at { log[earlier].tells(teller, log[at].rumor) }
+}
+
+// Whether `after` is all of `before`, and then only genuine whispers of this move.
+pub spec fn goes_on(drawer: Drawer, before: [Whisper], after: [Whisper], move_number: Int) -> Bool {
+  after.size >= before.size
+    and (every i in 0..before.size { after[i] == before[i] })
+    and every i in before.size..after.size {
+      after[i].move_number == move_number and is_genuine(drawer, after, i)
+    }
+}
