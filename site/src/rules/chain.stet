@@ -1,0 +1,50 @@
+// How a rumor got to where it is.
+import ./game { Game }
+import ./level { Fact }
+import ./whispers { Whisper }
+
+// Whether the rumor really went from one link's listener to the next: the same utensil passed it
+// on, no earlier than it heard it, while the two lay side by side.
+pub spec fn follows(game: Game, link: Whisper, next: Whisper) -> Bool {
+  next.teller == link.listener
+    and link.move_number <= next.move_number
+    and link.listener.kind != :knife
+    and game.drawers[next.move_number].touches(link.listener, next.listener)
+}
+
+// The whispers that carried the rumor to the utensil, in order. It's empty if it hasn't heard.
+pub fn chain_to(game: Game, fact: Fact) -> List<Whisper> {
+  claim terminates
+  claim result.is_empty() == not game.holds(fact)
+  claim every link in result { game.log.has(link) and link.rumor == fact.rumor }
+  claim every i in 1..result.size { follows(game, result[i - 1], result[i]) }
+  claim if result.last() is some(last) { last.listener == fact.utensil }
+  claim if result.first() is some(first) {
+    first.teller is none
+      and game.level.known.has(Fact { utensil: first.listener, rumor: fact.rumor })
+  }
+
+  at = game.log.find_where(whisper => whisper.tells(fact.utensil, fact.rumor)) else return []
+  chain_ending_at(game, at)
+}
+
+fn chain_ending_at(game: Game, at: Int) -> List<Whisper> {
+  require 0 <= at < game.log.size
+  claim terminates
+  claim result.last() == game.log[at]
+  claim every link in result { game.log.has(link) and link.rumor == game.log[at].rumor }
+  claim every i in 1..result.size { follows(game, result[i - 1], result[i]) }
+  claim result.size > 0 and result[0].teller is none
+  decreases at
+
+  link = game.log[at]
+  teller = link.teller else return [link]
+  source = game.log.find_where(whisper => whisper.tells(teller, link.rumor))
+    else panic("a teller has always heard the rumor")
+  chain_ending_at(game, source) + [link]
+}
+
+// A chain for each secret that has got out.
+pub fn leaks(game: Game) -> List<List<Whisper>> {
+  game.level.must_never_hear.filter(fact => game.holds(fact)).map(fact => chain_to(game, fact))
+}

@@ -1,0 +1,91 @@
+// One attempt at a level, with the record of everything that has happened in it.
+import ./cutlery { Rumor, Utensil }
+import ./drawer { Drawer, Move }
+import ./level { Fact, Level }
+import ./nestling { group_knows }
+import ./talk { talk }
+import ./whispers { Whisper, is_genuine, knows }
+
+pub type Outcome = playing | won | leaked
+
+pub type Game {
+  pub readonly level: Level,
+  pub readonly moves: List<Move>,
+  // The drawer at the start, and after each move.
+  pub readonly drawers: List<Drawer>,
+  pub readonly log: List<Whisper>,
+}
+  claim @drawers.size == @moves.size + 1
+
+  // The log is in order of time, and holds nothing that didn't happen.
+  claim every i in 0..@log.size { 0 <= @log[i].move_number < @drawers.size }
+  claim every later in 0..@log.size {
+    every earlier in 0..later { @log[earlier].move_number <= @log[later].move_number }
+  }
+  claim every i in 0..@log.size {
+    if @log[i].teller is none {
+      @level.known.has(Fact { utensil: @log[i].listener, rumor: @log[i].rumor })
+    } else {
+      is_genuine(@drawers[@log[i].move_number], @log, i)
+    }
+  }
+
+pub fn Game.new(level: Level) -> Game {
+  log = level.known.map(fact => Whisper {
+    rumor: fact.rumor,
+    teller: none,
+    listener: fact.utensil,
+    move_number: 0,
+  })
+
+  Game { level, moves: [], drawers: [level.drawer], log }
+}
+
+pub fn Game.replay(level: Level, moves: [Move]) -> Game {
+  var game = Game(level)
+  for move in moves { game.play(move) }
+  game
+}
+
+pub fn Game.drawer(self) -> read Drawer { @drawers[@drawers.size - 1] }
+
+pub fn Game.holds(self, fact: Fact) -> Bool { knows(@log, fact.utensil, fact.rumor) }
+
+// A move that finishes the job and also lets a secret out is a leak.
+pub fn Game.outcome(self) -> Outcome {
+  claim (result == :leaked) == any fact in @level.must_never_hear { @holds(fact) }
+  claim (result == :won)
+    == ((every fact in @level.must_learn { @holds(fact) })
+      and every fact in @level.must_never_hear { not @holds(fact) })
+
+  if @level.must_never_hear.any(fact => @holds(fact)) { return :leaked }
+  if @level.must_learn.all(fact => @holds(fact)) { :won } else { :playing }
+}
+
+pub fn Game.allows(self, move: Move) -> Bool {
+  @outcome() == :playing and not @drawer().is_full_turn(move)
+}
+
+// Slides a line and lets everyone talk. It does nothing once the game is over.
+pub fn Game.play(edit self, move: Move) {
+  claim if old @allows(move) { @moves == old @moves + [move] } else { identical(self, old self) }
+  claim if old @allows(move) { @drawer() == old @drawer().after(move) }
+
+  // Nobody forgets a rumor.
+  claim every utensil: Utensil, rumor: Rumor {
+    if knows(old @log, utensil, rumor) { knows(@log, utensil, rumor) }
+  }
+
+  // Each group, as it comes to rest, knows exactly the union of what its members knew.
+  claim every spoon: Utensil, rumor: Rumor {
+    if old @allows(move) and @drawer().is_nestled(spoon) {
+      knows(@log, spoon, rumor) == group_knows(@drawer(), old @log, spoon, rumor)
+    }
+  }
+
+  if not @allows(move) { return }
+  at_rest = @drawer().after(move)
+  @log = talk(at_rest, @log, @drawers.size)
+  @drawers.push(at_rest)
+  @moves.push(move)
+}

@@ -1,0 +1,22 @@
+import ./drawer { Drawer, Line, Move }
+import ./level { Level, facts }
+
+pub fn row(index: Int, distance: Int) -> Move {
+  Move { line: Line { axis: :row, index }, distance }
+}
+
+pub fn column(index: Int, distance: Int) -> Move {
+  Move { line: Line { axis: :column, index }, distance }
+}
+
+pub fn level_of(plan: [Str], known: Str, learn: Str, never_hear: Str) -> Level {
+  Level {
+    title: "A test",
+    tip: "",
+    drawer: Drawer.from_plan(plan),
+    known: facts(known),
+    must_learn: facts(learn),
+    must_never_hear: facts(never_hear),
+    solution: [],
+  }
+}
