@@ -77,6 +77,22 @@ pub fn Drawer.is_full_turn(self, move: Move) -> Bool {
   move.distance.floor_mod(@length(move.line.axis)) == 0
 }
 
+// Every different move, each by its shorter way round.
+pub fn Drawer.all_moves(self) -> List<Move> {
+  var moves = List<Move>()
+  for (axis, line_count) in [(Axis.row, @rows), (Axis.column, @columns)] {
+    length = @length(axis)
+    for index in 0..line_count {
+      for ahead in 1..length {
+        distance = if ahead * 2 <= length { ahead } else { ahead - length }
+        moves.push(Move { line: Line { axis, index }, distance })
+      }
+    }
+  }
+
+  moves
+}
+
 // Where the move takes whatever lies at `spot`.
 pub fn Drawer.destination(self, spot: Spot, move: Move) -> Spot {
   if not move.line.holds(spot) { return spot }

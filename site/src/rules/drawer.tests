@@ -33,3 +33,11 @@ test "only sides touch, and not corners or the two ends of a line" {
 test "only spoons nestle" {
   expect Utensil.all.filter(utensil => sample.is_nestled(utensil)) == [:ada, :bea]
 }
+
+test "every different move is listed once" {
+  moves = sample.all_moves()
+  expect moves.size == 3 * 3 + 4 * 2
+  expect moves.all(
+    a => not sample.is_full_turn(a) and moves.count(b => sample.after(a) == sample.after(b)) == 1
+  )
+}
