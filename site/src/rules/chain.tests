@@ -1,4 +1,5 @@
-import ./helpers { column, level_of, row }
+import ./drawer { column, row }
+import ./helpers { level_of }
 
 fn named(chain: [Whisper]) -> Text {
   chain.map(link => "{link.listener.name}@{link.move_number}").join(" ")

@@ -11,6 +11,14 @@ pub data Line { axis: Axis, index: Int }
 // A positive distance slides a row to the right, or a column down.
 pub data Move { line: Line, distance: Int }
 
+pub fn row(index: Int, distance: Int) -> Move {
+  Move { line: Line { axis: :row, index }, distance }
+}
+
+pub fn column(index: Int, distance: Int) -> Move {
+  Move { line: Line { axis: :column, index }, distance }
+}
+
 pub type Length = Int where it >= 1
 
 pub type Drawer {

@@ -1,4 +1,5 @@
-import ./helpers { column, level_of, row }
+import ./drawer { column, row }
+import ./helpers { level_of }
 
 fn sample() -> Level {
   level_of(["ada . . . . .", ". . pip . bea ."], "ada party", "bea party", "pip party")

@@ -1,13 +1,5 @@
-import ./drawer { Drawer, Line, Move }
+import ./drawer { Drawer }
 import ./level { Level, facts }
-
-pub fn row(index: Int, distance: Int) -> Move {
-  Move { line: Line { axis: :row, index }, distance }
-}
-
-pub fn column(index: Int, distance: Int) -> Move {
-  Move { line: Line { axis: :column, index }, distance }
-}
 
 pub fn level_of(plan: [Str], known: Str, learn: Str, never_hear: Str) -> Level {
   Level {

@@ -1,4 +1,5 @@
-import ./helpers { level_of, row }
+import ./drawer { row }
+import ./helpers { level_of }
 
 test "the solver finds a way round Pip, and none that's too short" {
   level = level_of(["ada . .", ". . .", "bea pip ."], "ada party", "bea party", "pip party")
