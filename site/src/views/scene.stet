@@ -1,0 +1,43 @@
+// What the board shows at one moment, worked out without any markup.
+import ../rules/cutlery { Rumor, Utensil }
+import ../rules/drawer { Drawer, Spot }
+import ../rules/game { Outcome }
+import ../rules/level { Fact, Level }
+import ../rules/whispers { Whisper, knows, newest }
+import ./figure { Mood }
+import ./token { Standing }
+
+pub data Scene { level: Level, drawer: Drawer, log: List<Whisper>, outcome: Outcome }
+
+pub fn Scene.holds(self, fact: Fact) -> Bool { knows(@log, fact.utensil, fact.rumor) }
+
+// It's none if the utensil hasn't heard the rumor, and nobody minds whether it does.
+pub fn Scene.standing(self, fact: Fact) -> Standing? {
+  if @level.must_never_hear.has(fact) {
+    return if @holds(fact) { :leaked } else { :banned }
+  }
+
+  if @holds(fact) { return :known }
+  if @level.must_learn.has(fact) { :wanted } else { none }
+}
+
+pub fn Scene.on_tines(self, utensil: Utensil) -> Rumor? {
+  if utensil.kind == :fork { newest(@log, utensil) } else { none }
+}
+
+pub fn Scene.mood(self, utensil: Utensil) -> Mood {
+  if Rumor.all.any(rumor => @standing(Fact { utensil, rumor }) == :leaked) { return :shocked }
+  if utensil == :pip { return :dreamy }
+  if @outcome == :won { return :delighted }
+  if newest(@log, utensil) is none { return :blank }
+  if utensil.kind == :knife { :sealed } else { :sly }
+}
+
+// A spoon leans toward one that it nestles with: -1 to the left, 1 to the right, or 0 for neither.
+pub fn Scene.lean(self, utensil: Utensil) -> Int {
+  spot = @drawer.spots.get(utensil) else return 0
+  [-1, 1].sum(side => {
+    neighbor = @drawer.utensil_at(Spot { ..spot, column: spot.column + side })
+    if neighbor is some(other) and @drawer.nestles(utensil, other) { side } else { 0 }
+  })
+}
