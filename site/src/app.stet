@@ -1,19 +1,9 @@
+import router
 import ./levels/chapters { levels }
-import ./rules/game { Game }
-import ./views/board { Board }
-import ./views/scene { Scene }
+import ./views/play { Play }
 
 view Page() {
-  live game = Game(levels[23])
+  live number = (router.query("level")?.to_int() else 1).clamp(1, levels.size)
 
-  <main style.--board-height="80dvh">
-    <Board
-      scene={Scene {
-        level: @game.level,
-        drawer: @game.drawer(),
-        log: @game.log,
-        outcome: :playing,
-      }}
-    />
-  </main>
+  <Play key={@number} level={levels[@number - 1]}/>
 }

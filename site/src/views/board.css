@@ -25,6 +25,10 @@ svg {
   -webkit-user-select: none;
 }
 
+.playable { cursor: grab; touch-action: none }
+.playable:active { cursor: grabbing }
+svg > :global(*) { pointer-events: none }
+
 .front {
   position: relative;
   height: calc(var(--wall-width) * 1.2 + 8px);

@@ -1,21 +1,38 @@
 // The open drawer, seen from above.
 import ../rules/drawer { Drawer }
-import ./geometry { center, spot_height, spot_width }
+import ../state/hand { hand }
+import ../state/slip { slip }
+import ./geometry { places, spot_height, spot_width }
 import ./nests { Nests }
 import ./piece { Piece }
 import ./scene { Scene }
 
-pub view Board(scene: Scene) {
+pub view Board(scene: Scene, grip: hand, motion: slip) {
   live width = F64(scene.drawer.columns) * spot_width
   live height = F64(scene.drawer.rows) * spot_height
 
+  // While a line is held, the nests show who would nestle if it were let go.
+  live at_rest = if grip.pending is some(move) { scene.drawer.after(move) } else { scene.drawer }
+
   <div class="drawer" style.--aspect={@width / @height}>
     <div class="walls">
-      <svg id="board" viewBox="0 0 {@width} {@height}" role="img" aria-label="The drawer">
+      <svg
+        id="board"
+        class.playable={scene.outcome == :playing}
+        viewBox="0 0 {@width} {@height}"
+        role="img"
+        aria-label="The drawer"
+        on.pointerdown={grip.pointer_down(event)}
+        on.pointermove={grip.pointer_move(event)}
+        on.pointerup={grip.pointer_up(event)}
+        on.pointercancel={grip.pointer_cancel(event)}
+      >
         <Stitching drawer={scene.drawer}/>
-        <Nests drawer={scene.drawer}/>
+        <Nests drawer={@at_rest}/>
         for utensil, spot in scene.drawer.spots {
-          <Piece scene={scene} utensil={utensil} at={center(spot)}/>
+          for i, at in places(scene.drawer, spot, motion.line, motion.offset) key i {
+            <Piece scene={scene} utensil={utensil} at={at}/>
+          }
         }
       </svg>
     </div>

@@ -1,0 +1,49 @@
+// One sitting at a level. Only the moves are kept, and the game is replayed from them, so Undo
+// can't leave a rumor behind.
+import extra/undo
+import ../rules/drawer { Move }
+import ../rules/game { Game }
+import ../rules/level { Level }
+import ./slip { slip }
+
+pub helper session(level: Level, motion: slip) {
+  var moves: List<Move> = []
+  var history = undo.History<List<Move>>.new()
+
+  pub live game = Game.replay(level, @moves)
+  pub live can_undo = @history.can_undo()
+  pub live can_redo = @history.can_redo()
+
+  pub fn play(move: Move) {
+    if @game.drawer().is_full_turn(move) { return motion.absorb(move) }
+    if not @game.allows(move) { return motion.let_go() }
+    before = copy @moves
+    @history.change(edit @moves, it => it.push(move))
+    show_change(before)
+  }
+
+  pub fn step_back() {
+    before = copy @moves
+    if @history.undo(edit @moves) { show_change(before) }
+  }
+
+  pub fn step_forward() {
+    before = copy @moves
+    if @history.redo(edit @moves) { show_change(before) }
+  }
+
+  // Starting over is a step like any other, so Undo takes it back.
+  pub fn start_over() {
+    before = copy @moves
+    @history.change(edit @moves, it => it.clear())
+    show_change(before)
+  }
+
+  fn show_change(before: [Move]) {
+    if @moves.size == before.size + 1 {
+      motion.absorb(@moves[before.size])
+    } else if before.size == @moves.size + 1 {
+      motion.absorb(before[@moves.size].reversed())
+    }
+  }
+}

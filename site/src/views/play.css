@@ -1,0 +1,33 @@
+main {
+  --board-height: calc(100dvh - 21rem);
+  display: grid;
+  grid-template-columns: minmax(0, 1fr);
+  gap: 0.75rem;
+  max-width: 36rem;
+  margin-inline: auto;
+  padding: 0.75rem 0.75rem 2rem;
+}
+
+h2 { font-size: 1.6rem; line-height: 1.15 }
+header p { margin-top: 0.3rem; line-height: 1.45 }
+
+.side {
+  display: flex;
+  flex-direction: column;
+  gap: 0.9rem;
+}
+
+@media (min-width: 46rem) {
+  main {
+    --board-height: min(100dvh - 12rem, 44rem);
+    grid-template: "stage brief" auto "stage side" 1fr / minmax(0, 1fr) clamp(20rem, 36vw, 25rem);
+    gap: 0.9rem clamp(1.25rem, 3vw, 3rem);
+    max-width: 74rem;
+    padding: 1.5rem 1.5rem 1rem;
+  }
+
+  header { grid-area: brief }
+  h2 { font-size: 2.1rem }
+  .stage { grid-area: stage; position: sticky; top: 1rem; align-self: start }
+  .side { grid-area: side }
+}
