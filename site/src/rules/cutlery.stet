@@ -20,9 +20,9 @@ pub table Utensil | called: Str | kind: Kind {
 }
 
 // A fork that overhears several rumors at once takes them in this order, so the last is its newest.
-pub table Rumor | topic: Str  | wording: Str {
-  party         | "the party" | "We’re throwing Pip a party!"
-  cake          | "the cake"  | "It’s lemon drizzle."
-  gift          | "the gift"  | "We got her a velvet pouch."
-  fib           | "the fib"   | "Nothing’s on. Early night, everyone."
+pub table Rumor | title: Str  | as_heard: Str     | wording: Str {
+  party         | "The party" | "about the party" | "We’re throwing Pip a party!"
+  cake          | "The cake"  | "about the cake"  | "It’s lemon drizzle."
+  gift          | "The gift"  | "about the gift"  | "We got her a velvet pouch."
+  fib           | "The fib"   | "the fib"         | "Nothing’s on tonight."
 }

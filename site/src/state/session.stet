@@ -4,6 +4,8 @@ import extra/undo
 import ../rules/drawer { Move }
 import ../rules/game { Game }
 import ../rules/level { Level }
+import ../views/scene { Scene }
+import ./playback { playback }
 import ./slip { slip }
 
 pub helper session(level: Level, motion: slip) {
@@ -11,6 +13,17 @@ pub helper session(level: Level, motion: slip) {
   var history = undo.History<List<Move>>.new()
 
   pub live game = Game.replay(level, @moves)
+  live talk = playback(@game)
+
+  pub live scene = Scene {
+    level,
+    drawer: @game.drawer(),
+    move_number: @moves.size,
+    log: @talk.heard,
+    in_flight: @talk.in_flight,
+    outcome: if @talk.is_over { @game.outcome() } else { :playing },
+  }
+
   pub live can_undo = @history.can_undo()
   pub live can_redo = @history.can_redo()
 
@@ -40,8 +53,10 @@ pub helper session(level: Level, motion: slip) {
   }
 
   fn show_change(before: [Move]) {
+    @talk.skip_to_end()
     if @moves.size == before.size + 1 {
       motion.absorb(@moves[before.size])
+      @talk.start()
     } else if before.size == @moves.size + 1 {
       motion.absorb(before[@moves.size].reversed())
     }

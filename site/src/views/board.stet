@@ -2,6 +2,7 @@
 import ../rules/drawer { Drawer }
 import ../state/hand { hand }
 import ../state/slip { slip }
+import ./flights { Flights }
 import ./geometry { places, spot_height, spot_width }
 import ./nests { Nests }
 import ./piece { Piece }
@@ -34,6 +35,7 @@ pub view Board(scene: Scene, grip: hand, motion: slip) {
             <Piece scene={scene} utensil={utensil} at={at}/>
           }
         }
+        <Flights scene={scene}/>
       </svg>
     </div>
     <div class="front"></div>

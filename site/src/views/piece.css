@@ -12,3 +12,9 @@ text {
   font: 700 14px var(--font-heading);
   text-anchor: middle;
 }
+
+.badge-known, .badge-leaked { animation: pop 0.35s ease-out }
+
+@keyframes pop {
+  from { scale: 1.5 }
+}

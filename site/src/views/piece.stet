@@ -21,7 +21,9 @@ pub view Piece(scene: Scene, utensil: Utensil, at: Point) {
     </g>
     for rumor in Rumor.all {
       standing = scene.standing(Fact { utensil, rumor }) else continue
-      <g transform={place(rumor)}><Token rumor={rumor} standing={standing}/></g>
+      <g transform={place(rumor)}>
+        <g class="badge-{standing.name}"><Token rumor={rumor} standing={standing}/></g>
+      </g>
     }
     if scene.on_tines(utensil) is some(rumor) {
       <g class="speared" transform="translate(0 -47)"><Token rumor={rumor}/></g>

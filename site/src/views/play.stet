@@ -5,25 +5,26 @@ import ../state/session { session }
 import ../state/slip { slip }
 import ./board { Board }
 import ./controls { Controls }
-import ./scene { Scene }
+import ./plan { Plan }
+import ./words { news }
 
 pub view Play(level: Level) {
   live motion = slip()
   live play = session(level, @motion)
   live grip = hand(@play, @motion)
-  live scene = Scene {
-    level,
-    drawer: @play.game.drawer(),
-    log: @play.game.log,
-    outcome: @play.game.outcome(),
-  }
 
   <main>
     <header>
       <h2>{level.title}</h2>
       <p>{level.tip}</p>
     </header>
-    <div class="stage"><Board scene={@scene} grip={@grip} motion={@motion}/></div>
-    <div class="side"><Controls play={@play}/></div>
+    <div class="stage">
+      <Board scene={@play.scene} grip={@grip} motion={@motion}/>
+      <p id="news" role="status">{news(@play.game)}</p>
+    </div>
+    <div class="side">
+      <Controls play={@play}/>
+      <Plan scene={@play.scene}/>
+    </div>
   </main>
 }

@@ -7,7 +7,14 @@ import ../rules/whispers { Whisper, knows, newest }
 import ./figure { Mood }
 import ./token { Standing }
 
-pub data Scene { level: Level, drawer: Drawer, log: List<Whisper>, outcome: Outcome }
+pub data Scene {
+  level: Level,
+  drawer: Drawer,
+  move_number: Int,
+  log: List<Whisper>,
+  in_flight: List<Whisper>,
+  outcome: Outcome,
+}
 
 pub fn Scene.holds(self, fact: Fact) -> Bool { knows(@log, fact.utensil, fact.rumor) }
 

@@ -1,0 +1,47 @@
+// A move's talk happens at once, but it's shown one hop at a time so that the eye can follow it.
+import ../rules/chain { chain_to }
+import ../rules/game { Game }
+import ../rules/level { Fact }
+import ../rules/whispers { Whisper }
+
+const time_to_settle = 160ms
+
+// flights.css takes as long to carry a token.
+const time_per_hop = 380ms
+
+// How many hops of the latest move lead up to this whisper, counting itself.
+fn hop_of(game: Game, whisper: Whisper) -> Int {
+  chain_to(game, Fact { utensil: whisper.listener, rumor: whisper.rumor })
+    .count(link => link.teller is not none and link.move_number == game.moves.size)
+}
+
+pub helper playback(game: Game) {
+  // The hop that's in the air. It's 0 while the line settles, and none once everything is shown.
+  var hop: Int? = none
+
+  pub live is_over = @hop is none
+
+  pub live heard =
+    game.log.filter(whisper => hop_of(game, whisper) < max(@hop else Int.max_value(), 1))
+
+  pub live in_flight = game.log.filter(whisper => @hop != 0 and @hop == hop_of(game, whisper))
+
+  pub action start() {
+    restart if running
+
+    @hop = 0
+    await sleep(time_to_settle)
+    @hop = 1
+    while not @in_flight.is_empty() {
+      await sleep(time_per_hop)
+      @hop = @hop.map(done => done + 1)
+    }
+
+    @hop = none
+  }
+
+  pub fn skip_to_end() {
+    start.stop()
+    @hop = none
+  }
+}

@@ -1,0 +1,22 @@
+// The sentences that the page says about a game.
+import ../rules/cutlery { Rumor }
+import ../rules/game { Game }
+
+// Gives "Ada", "Ada and Bea" or "Ada, Bea and Cleo".
+pub fn listed(names: [Text]) -> Text {
+  if names.size < 2 { return names.join("") }
+  "{names[..names.size - 1].join(", ")} and {names[names.size - 1]}"
+}
+
+// What was heard on the latest move.
+pub fn news(game: Game) -> Text {
+  if game.moves.is_empty() { return "Drag any row or column, as far as you like." }
+  latest = game.log.filter(whisper => whisper.move_number == game.moves.size)
+  if latest.is_empty() { return "Nobody heard anything new." }
+  Rumor.all
+    .filter_map(rumor => {
+      names: List<Text> = latest.filter(it => it.rumor == rumor).map(it => "{it.listener.called}")
+      if names.is_empty() { none } else { some("{listed(names)} heard {rumor.as_heard}.") }
+    })
+    .join(" ")
+}
