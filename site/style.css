@@ -39,3 +39,25 @@ p {
     transition: none !important;
   }
 }
+
+/* The card that ends a game, whether it was won or lost. */
+.verdict {
+  padding: 0.9rem 1rem;
+  border-radius: var(--radius);
+  background: color-mix(in srgb, var(--tone) 6%, var(--paper));
+  box-shadow: 0 0 0 2px var(--tone), 0 8px 18px -8px rgb(60 30 0 / 0.45);
+  animation: arrive 0.35s cubic-bezier(0.2, 1.3, 0.5, 1);
+}
+
+.verdict h3 { font-size: 1.2rem; color: var(--tone) }
+
+.verdict footer {
+  display: flex;
+  align-items: center;
+  justify-content: space-between;
+  gap: 0.75rem;
+}
+
+@keyframes arrive {
+  from { scale: 0.92; opacity: 0 }
+}

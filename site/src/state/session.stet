@@ -4,6 +4,7 @@ import extra/undo
 import ../rules/drawer { Move }
 import ../rules/game { Game }
 import ../rules/level { Level }
+import ../rules/whispers { Whisper }
 import ../views/scene { Scene }
 import ./playback { playback }
 import ./slip { slip }
@@ -15,13 +16,13 @@ pub helper session(level: Level, motion: slip) {
   pub live game = Game.replay(level, @moves)
   live talk = playback(@game)
 
-  pub live scene = Scene {
-    level,
-    drawer: @game.drawer(),
-    move_number: @moves.size,
-    log: @talk.heard,
-    in_flight: @talk.in_flight,
-    outcome: if @talk.is_over { @game.outcome() } else { :playing },
+  // A link of a leak's chain, whose move is shown in place of the latest.
+  pub var recalled: Whisper? = none
+
+  pub live scene = if @talk.is_over {
+    Scene.at_rest(@game, @recalled?.move_number else @moves.size)
+  } else {
+    Scene.talking(@game, @talk.heard, @talk.in_flight)
   }
 
   pub live can_undo = @history.can_undo()
@@ -52,7 +53,13 @@ pub helper session(level: Level, motion: slip) {
     show_change(before)
   }
 
+  // Asking for the same link again goes back to the present.
+  pub fn recall(link: Whisper) {
+    @recalled = if @recalled == link { none } else { link }
+  }
+
   fn show_change(before: [Move]) {
+    @recalled = none
     @talk.skip_to_end()
     if @moves.size == before.size + 1 {
       motion.absorb(@moves[before.size])

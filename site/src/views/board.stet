@@ -7,6 +7,7 @@ import ./geometry { places, spot_height, spot_width }
 import ./nests { Nests }
 import ./piece { Piece }
 import ./scene { Scene }
+import ./threads { Threads }
 
 pub view Board(scene: Scene, grip: hand, motion: slip) {
   live width = F64(scene.drawer.columns) * spot_width
@@ -36,6 +37,7 @@ pub view Board(scene: Scene, grip: hand, motion: slip) {
           }
         }
         <Flights scene={scene}/>
+        <Threads scene={scene}/>
       </svg>
     </div>
     <div class="front"></div>

@@ -1,7 +1,13 @@
-.lean {
+.piece { transition: opacity 0.4s }
+.bystander { opacity: 0.4 }
+
+.pose {
   transform-origin: 0 40px;
   transition: rotate 0.35s cubic-bezier(0.3, 1.6, 0.6, 1);
 }
+
+.shocked { animation: shudder 0.12s 6 }
+.delighted { animation: hop 0.55s calc(var(--order) * 70ms) 4 }
 
 text {
   fill: #fdf4df;
@@ -17,4 +23,13 @@ text {
 
 @keyframes pop {
   from { scale: 1.5 }
+}
+
+@keyframes shudder {
+  25% { translate: -3px 0 }
+  75% { translate: 3px 0 }
+}
+
+@keyframes hop {
+  40% { translate: 0 -7px }
 }

@@ -15,8 +15,17 @@ table place(rumor: Rumor) -> Str {
 }
 
 pub view Piece(scene: Scene, utensil: Utensil, at: Point) {
-  <g class="piece" data-utensil={utensil.name} transform="translate({at.x} {at.y})">
-    <g class="lean" style.rotate="{scene.lean(utensil) * 11}deg">
+  <g
+    class="piece"
+    class.bystander={scene.is_bystander(utensil)}
+    data-utensil={utensil.name}
+    transform="translate({at.x} {at.y})"
+  >
+    <g
+      class="pose {scene.mood(utensil).name}"
+      style.--order={Int(utensil)}
+      style.rotate="{scene.lean(utensil) * 11}deg"
+    >
       <Figure utensil={utensil} mood={scene.mood(utensil)}/>
     </g>
     for rumor in Rumor.all {

@@ -5,8 +5,9 @@ import ../state/session { session }
 import ../state/slip { slip }
 import ./board { Board }
 import ./controls { Controls }
+import ./leak { Leak }
 import ./plan { Plan }
-import ./words { news }
+import ./words { news, recollection }
 
 pub view Play(level: Level) {
   live motion = slip()
@@ -20,10 +21,13 @@ pub view Play(level: Level) {
     </header>
     <div class="stage">
       <Board scene={@play.scene} grip={@grip} motion={@motion}/>
-      <p id="news" role="status">{news(@play.game)}</p>
+      <p id="news" role="status">
+        if @play.recalled is some(link) { {recollection(link)} } else { {news(@play.game)} }
+      </p>
     </div>
     <div class="side">
       <Controls play={@play}/>
+      if @play.scene.outcome == :leaked { <Leak play={@play}/> }
       <Plan scene={@play.scene}/>
     </div>
   </main>

@@ -1,7 +1,8 @@
 // What the board shows at one moment, worked out without any markup.
+import ../rules/chain { leaks }
 import ../rules/cutlery { Rumor, Utensil }
 import ../rules/drawer { Drawer, Spot }
-import ../rules/game { Outcome }
+import ../rules/game { Game, Outcome }
 import ../rules/level { Fact, Level }
 import ../rules/whispers { Whisper, knows, newest }
 import ./figure { Mood }
@@ -12,8 +13,37 @@ pub data Scene {
   drawer: Drawer,
   move_number: Int,
   log: List<Whisper>,
-  in_flight: List<Whisper>,
-  outcome: Outcome,
+  in_flight: List<Whisper> = [],
+  // These two are held back until the talk has been shown.
+  outcome: Outcome = :playing,
+  chains: List<List<Whisper>> = [],
+}
+
+pub fn Scene.talking(game: Game, heard: [Whisper], in_flight: [Whisper]) -> Scene {
+  Scene {
+    level: game.level,
+    drawer: game.drawer(),
+    move_number: game.moves.size,
+    log: heard,
+    in_flight,
+  }
+}
+
+// The drawer as it was when the talk of that move was over.
+pub fn Scene.at_rest(game: Game, move_number: Int) -> Scene {
+  Scene {
+    level: game.level,
+    drawer: game.drawers[move_number],
+    move_number,
+    log: game.log.filter(whisper => whisper.move_number <= move_number),
+    outcome: game.outcome(),
+    chains: leaks(game),
+  }
+}
+
+// Whether there's a leak in which this utensil had no part.
+pub fn Scene.is_bystander(self, utensil: Utensil) -> Bool {
+  @outcome == :leaked and not @chains.any(chain => chain.any(link => link.listener == utensil))
 }
 
 pub fn Scene.holds(self, fact: Fact) -> Bool { knows(@log, fact.utensil, fact.rumor) }

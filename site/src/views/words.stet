@@ -1,6 +1,7 @@
 // The sentences that the page says about a game.
 import ../rules/cutlery { Rumor }
 import ../rules/game { Game }
+import ../rules/whispers { Whisper }
 
 // Gives "Ada", "Ada and Bea" or "Ada, Bea and Cleo".
 pub fn listed(names: [Text]) -> Text {
@@ -19,4 +20,17 @@ pub fn news(game: Game) -> Text {
       if names.is_empty() { none } else { some("{listed(names)} heard {rumor.as_heard}.") }
     })
     .join(" ")
+}
+
+// One link of a chain, in a sentence.
+pub fn recollection(link: Whisper) -> Text {
+  listener = link.listener.called
+  teller = link.teller else return "{listener} knew from the start."
+  how = match (teller.kind, link.listener.kind) {
+    (:spoon, :spoon) => "{listener} nestled with {teller.called}"
+    (:fork, _) => "{teller.called} passed it on to {listener}"
+    else => "{listener} overheard {teller.called}"
+  }
+
+  "On move {link.move_number}, {how}."
 }

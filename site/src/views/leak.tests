@@ -1,0 +1,56 @@
+import test_tabs { BrowserTab, css, wait }
+import ../helpers { drag, drawn, move_count, open_level }
+import ../rules/drawer { column, row }
+
+with test_tabs
+
+// Level 15 starts as "ada . bea pip / . . kit . / . fern . .". Ada drops beside Fern and hears
+// about the party, goes back up, and then her row wraps Pip round to lie beside her.
+fn leak_two_secrets() -> BrowserTab {
+  tab = open_level(15)
+  for move in [column(0, -1), column(0, 1), row(0, 1)] { drag(tab, move) }
+  tab
+}
+
+test "a leak names each chain, with the move of each link" {
+  tab = leak_two_secrets()
+  expect tab.texts(css(".leak h3")) == ["Pip heard about the party!", "Pip heard about the cake!"]
+  expect tab.texts(css(".chain b")) == ["Fern", "Ada", "Pip", "Ada", "Pip"]
+  expect tab.texts(css(".chain small")) == ["knew", "move 1", "move 3", "knew", "move 3"]
+  expect tab.count(css(".thread.earlier[data-link='fern ada']")) == 1
+  expect tab.count(css(".thread:not(.earlier)[data-link='ada pip']")) == 2
+  expect tab.texts(css(".bystander text")).sorted() == ["Bea", "Kit"]
+  expect tab.texts(css(".never .heard b")) == ["Pip", "Pip"]
+}
+
+test "picking a link shows the drawer as it was then, and picking it again comes back" {
+  tab = leak_two_secrets()
+  tab.click("On move 1, Fern passed it on to Ada.")
+  expect drawn(tab) == ". . bea pip / . . kit . / ada fern . ."
+  expect tab.texts(css("#news")) == ["On move 1, Fern passed it on to Ada."]
+  expect tab.attribute(css(".thread"), "data-link") == "fern ada"
+  expect tab.count(css(".piece .leaked")) == 0
+  tab.click("On move 1, Fern passed it on to Ada.")
+  expect drawn(tab) == "pip ada . bea / . . kit . / . fern . ."
+  expect tab.count(css(".piece .leaked")) == 2
+}
+
+test "nothing slides after a leak until it's taken back" {
+  tab = leak_two_secrets()
+  drag(tab, row(1, 1))
+  expect move_count(tab) == "3"
+  tab.click("Take it back")
+  wait(1s)
+  expect move_count(tab) == "2" and tab.count(css(".leak, .thread")) == 0
+  drag(tab, row(1, 1))
+  expect drawn(tab) == "ada . bea pip / . . . kit / . fern . ."
+}
+
+test "restarting while a link is shown goes back to the start" {
+  tab = leak_two_secrets()
+  tab.click("On move 1, Fern passed it on to Ada.")
+  tab.click("Restart")
+  wait(1s)
+  expect drawn(tab) == "ada . bea pip / . . kit . / . fern . ."
+  expect tab.count(css(".leak, .thread")) == 0
+}
