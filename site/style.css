@@ -61,3 +61,13 @@ p {
 @keyframes arrive {
   from { scale: 0.92; opacity: 0 }
 }
+
+dialog { background: var(--paper) }
+
+.dialog-header {
+  display: flex;
+  align-items: center;
+  justify-content: space-between;
+}
+
+.dialog-header h2 { font-size: 1.5rem }

@@ -1,9 +1,41 @@
 import router
-import ./levels/chapters { levels }
+import site
+import ./levels/chapters { chapter_of, levels }
+import ./state/progress
+import ./views/masthead { Masthead }
 import ./views/play { Play }
+import ./views/win { Onward }
+
+const config = site.Config { base: "./" }
 
 view Page() {
-  live number = (router.query("level")?.to_int() else 1).clamp(1, levels.size)
+  // This is read only once, so that winning a level doesn't whisk it away.
+  var first_unsolved = progress.first_unsolved
 
-  <Play key={@number} level={levels[@number - 1]}/>
+  live asked_for = router.query("level")?.to_int()
+  live number = if @asked_for is some(asked) and 1 <= asked <= levels.size {
+    asked
+  } else {
+    @first_unsolved
+  }
+
+  <div>
+    <Masthead current={@number}/>
+    <Numbered key={@number} number={@number}/>
+  </div>
+}
+
+view Numbered(number: Int) {
+  live onward = if number < levels.size {
+    Onward { label: "Next drawer", address: "?level={number + 1}" }
+  } else {
+    Onward { label: "Back to the start", address: "?level=1" }
+  }
+
+  <Play
+    level={levels[number - 1]}
+    id={progress.level_id(number)}
+    caption="Drawer {number} of {levels.size} · {chapter_of(number)?.title else ""}"
+    onward={@onward}
+  />
 }

@@ -9,7 +9,7 @@ import ../views/scene { Scene }
 import ./playback { playback }
 import ./slip { slip }
 
-pub helper session(level: Level, motion: slip) {
+pub helper session(level: Level, motion: slip, on.win: Int) {
   var moves: List<Move> = []
   var history = undo.History<List<Move>>.new()
 
@@ -34,6 +34,7 @@ pub helper session(level: Level, motion: slip) {
     before = copy @moves
     @history.change(edit @moves, it => it.push(move))
     show_change(before)
+    if @game.outcome() == :won { on.win(@moves.size) }
   }
 
   pub fn step_back() {

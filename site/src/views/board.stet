@@ -8,6 +8,7 @@ import ./nests { Nests }
 import ./piece { Piece }
 import ./scene { Scene }
 import ./threads { Threads }
+import ./win { Confetti }
 
 pub view Board(scene: Scene, grip: hand, motion: slip) {
   live width = F64(scene.drawer.columns) * spot_width
@@ -38,6 +39,7 @@ pub view Board(scene: Scene, grip: hand, motion: slip) {
         }
         <Flights scene={scene}/>
         <Threads scene={scene}/>
+        if scene.outcome == :won { <Confetti/> }
       </svg>
     </div>
     <div class="front"></div>

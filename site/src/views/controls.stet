@@ -1,13 +1,16 @@
 import icons { Icon }
 import ../state/session { session }
 
-pub view Controls(play: session) {
+pub view Controls(play: session, best: Int?) {
   <section class="controls" aria-label="Moves">
     <dl>
       <div><dt>"Moves"</dt><dd id="move-count">{play.game.moves.size}</dd></div>
       <div class="target">
         <dt>"To beat"</dt><dd id="to-beat">{play.game.level.count_to_beat()}</dd>
       </div>
+      if best is some(count) {
+        <div class="target"><dt>"Best"</dt><dd id="best">{count}</dd></div>
+      }
     </dl>
     <div class="buttons">
       <Tool

@@ -8,6 +8,7 @@ main {
   padding: 0.75rem 0.75rem 2rem;
 }
 
+#caption { font-size: 0.75rem; font-weight: 600; letter-spacing: 0.06em; text-transform: uppercase; color: var(--primary-text) }
 h2 { font-size: 1.6rem; line-height: 1.15 }
 header p { margin-top: 0.3rem; line-height: 1.45 }
 
@@ -28,7 +29,7 @@ header p { margin-top: 0.3rem; line-height: 1.45 }
 
 @media (min-width: 46rem) {
   main {
-    --board-height: min(100dvh - 12rem, 44rem);
+    --board-height: min(100dvh - 11.5rem, 44rem);
     grid-template: "stage brief" auto "stage side" 1fr / minmax(0, 1fr) clamp(20rem, 36vw, 25rem);
     gap: 0.9rem clamp(1.25rem, 3vw, 3rem);
     max-width: 74rem;

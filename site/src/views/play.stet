@@ -1,21 +1,25 @@
 // The screen on which a level is played.
 import ../rules/level { Level }
 import ../state/hand { hand }
+import ../state/progress
 import ../state/session { session }
 import ../state/slip { slip }
 import ./board { Board }
 import ./controls { Controls }
 import ./leak { Leak }
 import ./plan { Plan }
+import ./win { Onward, Win }
 import ./words { news, recollection }
 
-pub view Play(level: Level) {
+pub view Play(level: Level, id: Str, caption: Str, onward: Onward) {
   live motion = slip()
-  live play = session(level, @motion)
+  live play = session(level, @motion, on.win: progress.record_win(id, value))
   live grip = hand(@play, @motion)
 
+  <title>"{level.title} · Gossip in the Drawer"</title>
   <main>
     <header>
+      <small id="caption">{caption}</small>
       <h2>{level.title}</h2>
       <p>{level.tip}</p>
     </header>
@@ -26,7 +30,8 @@ pub view Play(level: Level) {
       </p>
     </div>
     <div class="side">
-      <Controls play={@play}/>
+      <Controls play={@play} best={progress.best(id)}/>
+      if @play.scene.outcome == :won { <Win game={@play.game} onward={onward}/> }
       if @play.scene.outcome == :leaked { <Leak play={@play}/> }
       <Plan scene={@play.scene}/>
     </div>

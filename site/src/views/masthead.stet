@@ -1,0 +1,25 @@
+import icons { Icon }
+import ../state/progress
+import ./figure { Portrait }
+import ./menu { Menu }
+
+pub view Masthead(current: Int?) {
+  var is_choosing = false
+
+  <header class="masthead">
+    <Portrait utensil={:ada} mood={:sly}/>
+    <h1>"Gossip " <i>"in the"</i> " Drawer"</h1>
+    <nav>
+      <button aria-label="Drawers" on.click={@is_choosing = true}>
+        <Icon name={icons.layout_grid}/>
+        <span class="wide-only">"Drawers"</span>
+        <span id="star-total" class="wide-only">
+          "★ {progress.stars.sum()}/{progress.stars.size * 3}"
+        </span>
+      </button>
+    </nav>
+  </header>
+  if @is_choosing {
+    <Menu current={current} on.close={@is_choosing = false}/>
+  }
+}

@@ -1,0 +1,29 @@
+// The choice of levels. They're all open from the start.
+import widgets/dialog
+import ../levels/chapters { chapters, levels }
+import ../state/progress
+import ./dialog_header { DialogHeader }
+import ./stars { Stars }
+
+pub view Menu(current: Int?, on.close) {
+  <dialog.Dialog class="menu" aria-label="Drawers" on.close={on.close()}>
+    <DialogHeader title="Pick a drawer" on.close={on.close()}/>
+    <div class="chest">
+      for chapter in chapters key chapter.first {
+        <section>
+          <h3>{chapter.title}</h3>
+          for number in chapter.first..=chapter.last {
+            <a
+              href="?level={number}"
+              aria-current={if number == current { "page" }}
+              on.click={on.close()}
+            >
+              <span class="label"><b>{number}</b>" "{levels[number - 1].title}</span>
+              <Stars count={progress.stars[number - 1]}/>
+            </a>
+          }
+        </section>
+      }
+    </div>
+  </dialog.Dialog>
+}

@@ -1,0 +1,69 @@
+import test_tabs { BrowserTab, css, open_blank_tab, open_tab, wait }
+import ../helpers { drag, move_count, open_level }
+import ../rules/drawer { column, row }
+
+with test_tabs
+
+// Wins the first level, after some moves that slide an empty column.
+fn win_in(tab: BrowserTab, count: Int) {
+  for _ in 1..count { drag(tab, column(1, 1)) }
+  drag(tab, row(0, 2))
+}
+
+fn stars_shown(tab: BrowserTab) -> Int { tab.count(css(".win .earned")) }
+
+test "a win is judged against the count to beat, and only the best is kept" {
+  tab = open_level(1)
+  win_in(tab, 3)
+  expect tab.is_visible("Done in 3 moves. Can you do it in fewer than 3?") and stars_shown(tab) == 1
+  tab.click("Restart")
+  win_in(tab, 1)
+  expect tab.is_visible("Done in 1 move, and it can’t be done in fewer.") and stars_shown(tab) == 3
+  tab.click("Restart")
+  win_in(tab, 2)
+  expect tab.is_visible("Done in 2 moves, which beats 3. There’s a shorter way still.")
+  expect stars_shown(tab) == 2 and tab.texts(css("#best")) == ["1"]
+  expect tab.texts(css("#star-total")) == ["★ 3/72"]
+}
+
+test "a leak isn't recorded as a win" {
+  tab = open_level(1)
+  drag(tab, row(1, 1))
+  expect tab.count(css(".leak")) == 1 and tab.count(css(".win, #best")) == 0
+}
+
+test "a win stays on the screen, and a later visit opens the next level" {
+  tab = open_tab("/")
+  wait(1s)
+  win_in(tab, 1)
+  expect tab.texts(css("h2")) == ["Psst!"]
+  tab.reload()
+  expect tab.texts(css("h2")) == ["Round the Back"]
+}
+
+test "the next drawer starts afresh, and Back returns to the last" {
+  tab = open_level(1)
+  win_in(tab, 1)
+  tab.click("Next drawer")
+  expect tab.texts(css("h2")) == ["Round the Back"]
+  expect move_count(tab) == "0" and tab.is_disabled("Undo") and tab.count(css("#best")) == 0
+  tab.back()
+  expect tab.texts(css("h2")) == ["Psst!"] and tab.texts(css("#best")) == ["1"]
+}
+
+test "the menu shows the stars of each level, and opens any of them" {
+  tab = open_blank_tab()
+  tab.store(:local, "progress", `{"fewest_moves": {"level-1": 1, "level-3": 3, "level-24": 7}}`)
+  tab.visit("/")
+  expect tab.texts(css("#star-total")) == ["★ 6/72"]
+  tab.click("Drawers")
+  expect [1, 2, 3, 24].map(n => tab.count(css("a[href$='level={n}'] .earned"))) == [3, 0, 2, 1]
+  expect tab.texts(css("[aria-current] .label")) == ["2 Round the Back"]
+  tab.click(css("a[href$='level=13']"))
+  expect tab.count(css("dialog")) == 0 and tab.texts(css("h2")) == ["Latest News"]
+}
+
+test "an address that names no level opens the first" {
+  tab = open_tab("/?level={each("0", "25", "-1", "soup", "")}")
+  expect tab.texts(css("h2")) == ["Psst!"]
+}
