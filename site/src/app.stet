@@ -2,7 +2,6 @@ import router
 import site
 import ./levels/chapters { chapter_of, levels }
 import ./state/progress
-import ./views/masthead { Masthead }
 import ./views/play { Play }
 import ./views/win { Onward }
 
@@ -19,10 +18,7 @@ view Page() {
     @first_unsolved
   }
 
-  <div>
-    <Masthead current={@number}/>
-    <Numbered key={@number} number={@number}/>
-  </div>
+  <Numbered key={@number} number={@number}/>
 }
 
 view Numbered(number: Int) {
@@ -35,6 +31,7 @@ view Numbered(number: Int) {
   <Play
     level={levels[number - 1]}
     id={progress.level_id(number)}
+    number={number}
     caption="Drawer {number} of {levels.size} · {chapter_of(number)?.title else ""}"
     onward={@onward}
   />

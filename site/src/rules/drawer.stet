@@ -76,6 +76,12 @@ pub fn Spot.line(self, axis: Axis) -> Line {
   Line { axis, index: if axis == :row { @row } else { @column } }
 }
 
+// The move that takes this spot to the other, if they share a line.
+pub fn Spot.move_to(self, other: Spot) -> Move? {
+  if other.row == @row { return row(@row, other.column - @column) }
+  if other.column == @column { column(@column, other.row - @row) } else { none }
+}
+
 pub fn Line.holds(self, spot: Spot) -> Bool { spot.line(@axis) == self }
 
 pub fn Move.reversed(self) -> Move { Move { line: @line, distance: -@distance } }

@@ -1,4 +1,4 @@
-// Turns the pointer into moves.
+// Turns drags, taps and keys into moves.
 import ../rules/drawer { Axis, Line, Move, Spot }
 import ../views/geometry { Point, point_of, spot_at, spot_height, spot_width }
 import ./session { session }
@@ -8,6 +8,14 @@ import ./slip { slip }
 // may turn from a row to a column.
 const slack = 0.15
 
+table arrow(key: Str) -> (Axis, Int)? {
+  "ArrowLeft"  => (:row, -1)
+  "ArrowRight" => (:row, 1)
+  "ArrowUp"    => (:column, -1)
+  "ArrowDown"  => (:column, 1)
+  else         => none
+}
+
 data Press { pointer: Int, from: Point, spot: Spot }
 
 pub helper hand(play: session, motion: slip) {
@@ -16,8 +24,15 @@ pub helper hand(play: session, motion: slip) {
   // The move that would be made by letting go now.
   pub var pending: Move? = none
 
-  pub fn put_down() {
+  // The spot that was picked up by a tap or a key.
+  pub var picked: Spot? = none
+
+  // The spot that the keys act on.
+  pub var cursor = Spot { row: 0, column: 0 }
+
+  fn put_down() {
     @press = none
+    @picked = none
     @pending = none
     motion.let_go()
   }
@@ -30,6 +45,7 @@ pub helper hand(play: session, motion: slip) {
 
   pub fn pointer_down(event: PointerEvent) {
     if event.button != 0 or @press is not none or play.game.outcome() != :playing { return }
+    if @pending is not none { put_down() }
     from = point_of(event, play.game.drawer())
     @press = Press { pointer: event.id, from, spot: spot_at(from, play.game.drawer()) }
   }
@@ -41,6 +57,7 @@ pub helper hand(play: session, motion: slip) {
     (across, down) = ((to.x - start.from.x) / spot_width, (to.y - start.from.y) / spot_height)
     axis = axis_for(across, down) else return
     distance = if axis == :row { across } else { down }
+    @picked = none
     @pending = Move {
       line: start.spot.line(axis),
       distance: distance.round().to_int_clamped(-999, 999),
@@ -58,14 +75,59 @@ pub helper hand(play: session, motion: slip) {
   }
 
   pub fn pointer_up(event: PointerEvent) {
-    if @press?.pointer != event.id { return }
+    start = @press else return
+    if event.id != start.pointer { return }
     pointer_move(event)
-    move = @pending
-    put_down()
-    if move is some(made) { play.play(made) }
+    @press = none
+    if @pending is some(move) { make(move) } else { tap(start.spot) }
   }
 
   pub fn pointer_cancel(event: PointerEvent) {
     if @press?.pointer == event.id { put_down() }
+  }
+
+  fn make(move: Move) {
+    put_down()
+    play.play(move)
+  }
+
+  // The first tap picks a spot, and a second in the same line says where it should go.
+  fn tap(spot: Spot) {
+    @cursor = spot
+    if @picked?.move_to(spot) is some(move) { make(move) } else { @picked = spot }
+  }
+
+  pub fn key_down(event: KeyEvent) {
+    if event.ctrl or event.alt or event.meta or @press is not none { return }
+    if arrow(event.key) is some((axis, step)) {
+      nudge(axis, step)
+    } else if event.key == " " or event.key == "Enter" {
+      if not event.repeat { pick_up_or_drop() }
+    } else {
+      return
+    }
+
+    event.prevent_default()
+  }
+
+  fn nudge(axis: Axis, step: Int) {
+    from = @picked else @cursor
+    so_far = if @pending is some(held) and held.line.axis == axis { held.distance } else { 0 }
+    move = Move { line: from.line(axis), distance: so_far + step }
+    @cursor = play.game.drawer().destination(from, move)
+    if @picked is none { return }
+    @pending = move
+    motion.glide_to(move)
+  }
+
+  fn pick_up_or_drop() {
+    if play.game.outcome() != :playing { return }
+    if @pending is some(move) { make(move) } else { tap(@cursor) }
+  }
+
+  // Escape, or leaving the board, puts the line back where it was.
+  pub fn give_up() {
+    if @picked is some(spot) { @cursor = spot }
+    put_down()
   }
 }

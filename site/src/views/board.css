@@ -25,6 +25,8 @@ svg {
   -webkit-user-select: none;
 }
 
+svg:focus { outline: none }
+svg:not(:focus-visible) :global(.cursor) { display: none }
 .playable { cursor: grab; touch-action: none }
 .playable:active { cursor: grabbing }
 svg > :global(*) { pointer-events: none }

@@ -1,14 +1,17 @@
 // The open drawer, seen from above.
+import router
 import ../rules/drawer { Drawer }
 import ../state/hand { hand }
 import ../state/slip { slip }
 import ./flights { Flights }
 import ./geometry { places, spot_height, spot_width }
+import ./guides { Guides }
 import ./nests { Nests }
 import ./piece { Piece }
 import ./scene { Scene }
 import ./threads { Threads }
 import ./win { Confetti }
+import ./words { description }
 
 pub view Board(scene: Scene, grip: hand, motion: slip) {
   live width = F64(scene.drawer.columns) * spot_width
@@ -23,8 +26,13 @@ pub view Board(scene: Scene, grip: hand, motion: slip) {
         id="board"
         class.playable={scene.outcome == :playing}
         viewBox="0 0 {@width} {@height}"
-        role="img"
-        aria-label="The drawer"
+        role="application"
+        aria-label="The drawer. Arrow keys move, and Space picks up and lets go."
+        aria-describedby="under-cursor"
+        tabindex="0"
+        autofocus={router.arrival != :loaded}
+        on.keydown={if event.key == "Escape" { grip.give_up() } else { grip.key_down(event) }}
+        on.blur={grip.give_up()}
         on.pointerdown={grip.pointer_down(event)}
         on.pointermove={grip.pointer_move(event)}
         on.pointerup={grip.pointer_up(event)}
@@ -32,6 +40,7 @@ pub view Board(scene: Scene, grip: hand, motion: slip) {
       >
         <Stitching drawer={scene.drawer}/>
         <Nests drawer={@at_rest}/>
+        <Guides drawer={scene.drawer} grip={grip}/>
         for utensil, spot in scene.drawer.spots {
           for i, at in places(scene.drawer, spot, motion.line, motion.offset) key i {
             <Piece scene={scene} utensil={utensil} at={at}/>
@@ -43,6 +52,9 @@ pub view Board(scene: Scene, grip: hand, motion: slip) {
       </svg>
     </div>
     <div class="front"></div>
+    <p id="under-cursor" class="sr-only" aria-live="polite">
+      {description(Scene { ..scene, drawer: @at_rest }, grip.cursor)}
+    </p>
   </div>
 }
 

@@ -1,39 +1,56 @@
 // The screen on which a level is played.
+import widgets/shortcuts
 import ../rules/level { Level }
 import ../state/hand { hand }
 import ../state/progress
 import ../state/session { session }
 import ../state/slip { slip }
 import ./board { Board }
+import ./commands { commands }
 import ./controls { Controls }
 import ./leak { Leak }
+import ./masthead { Masthead }
 import ./plan { Plan }
 import ./win { Onward, Win }
 import ./words { news, recollection }
 
-pub view Play(level: Level, id: Str, caption: Str, onward: Onward) {
+pub view Play(level: Level, id: Str, number: Int?, caption: Str, onward: Onward) {
   live motion = slip()
   live play = session(level, @motion, on.win: progress.record_win(id, value))
   live grip = hand(@play, @motion)
 
-  <title>"{level.title} · Gossip in the Drawer"</title>
-  <main>
-    <header>
-      <small id="caption">{caption}</small>
-      <h2>{level.title}</h2>
-      <p>{level.tip}</p>
-    </header>
-    <div class="stage">
-      <Board scene={@play.scene} grip={@grip} motion={@motion}/>
-      <p id="news" role="status">
-        if @play.recalled is some(link) { {recollection(link)} } else { {news(@play.game)} }
-      </p>
-    </div>
-    <div class="side">
-      <Controls play={@play} best={progress.best(id)}/>
-      if @play.scene.outcome == :won { <Win game={@play.game} onward={onward}/> }
-      if @play.scene.outcome == :leaked { <Leak play={@play}/> }
-      <Plan scene={@play.scene}/>
-    </div>
-  </main>
+  var keys = shortcuts.Listener()
+
+  fn obey(event: KeyEvent) {
+    command = @keys.press(event, commands) else return
+    match command {
+      :undo => @play.step_back()
+      :redo => @play.step_forward()
+      :restart => @play.start_over()
+    }
+  }
+
+  <div on.keydown={obey(event)}>
+    <title>"{level.title} · Gossip in the Drawer"</title>
+    <Masthead current={number}/>
+    <main>
+      <header>
+        <small id="caption">{caption}</small>
+        <h2>{level.title}</h2>
+        <p>{level.tip}</p>
+      </header>
+      <div class="stage">
+        <Board scene={@play.scene} grip={@grip} motion={@motion}/>
+        <p id="news" role="status">
+          if @play.recalled is some(link) { {recollection(link)} } else { {news(@play.game)} }
+        </p>
+      </div>
+      <div class="side">
+        <Controls play={@play} best={progress.best(id)}/>
+        if @play.scene.outcome == :won { <Win game={@play.game} onward={onward}/> }
+        if @play.scene.outcome == :leaked { <Leak play={@play}/> }
+        <Plan scene={@play.scene}/>
+      </div>
+    </main>
+  </div>
 }

@@ -1,7 +1,10 @@
 // The sentences that the page says about a game.
 import ../rules/cutlery { Rumor }
+import ../rules/drawer { Spot }
 import ../rules/game { Game }
+import ../rules/level { Fact }
 import ../rules/whispers { Whisper }
+import ./scene { Scene }
 
 // Gives "Ada", "Ada and Bea" or "Ada, Bea and Cleo".
 pub fn listed(names: [Text]) -> Text {
@@ -33,4 +36,14 @@ pub fn recollection(link: Whisper) -> Text {
   }
 
   "On move {link.move_number}, {how}."
+}
+
+// What's at a spot, for someone who can't see the drawing.
+pub fn description(scene: Scene, spot: Spot) -> Text {
+  place = "Row {spot.row + 1}, column {spot.column + 1}"
+  utensil = scene.drawer.utensil_at(spot) else return "{place}: empty."
+  known = Rumor.all.filter(rumor => scene.holds(Fact { utensil, rumor }))
+  heard = if known.is_empty() { "nothing" } else { listed(known.map(rumor => "{rumor.as_heard}")) }
+  newest = scene.on_tines(utensil).map(rumor => " {rumor.title} is newest.") else ""
+  "{place}: {utensil.called}, a {utensil.kind.name} who has heard {heard}.{newest}"
 }

@@ -1,0 +1,91 @@
+import test_tabs { BrowserTab, css, wait }
+import ../helpers { drag, drawn, move_count, open_level, point }
+import ../rules/drawer { row }
+
+with test_tabs
+
+const first_plan = "ada . . / . . bea / pip . ."
+
+fn tap(tab: BrowserTab, row_index: F64, column_index: F64) {
+  point(tab, row_index, column_index)
+  tab.pointer_down()
+  tab.pointer_up()
+  wait(1s)
+}
+
+fn press_all(tab: BrowserTab, keys: Str) {
+  for key in keys.words() { tab.press(key) }
+  wait(2s)
+}
+
+fn open_for_keys(number: Int) -> BrowserTab {
+  tab = open_level(number)
+  tab.focus(css("#board"))
+  tab
+}
+
+test "two taps in a line make a move" {
+  tab = open_level(1)
+  tap(tab, 1.0, 2.0)
+  expect tab.count(css(".destination")) == 4
+  tap(tab, 2.0, 2.0)
+  expect drawn(tab) == "ada . . / . . . / pip . bea" and tab.count(css(".destination")) == 0
+}
+
+test "a second tap out of line picks afresh, and one on the same spot puts it down" {
+  tab = open_level(1)
+  tap(tab, 0.0, 0.0)
+  tap(tab, 1.0, 2.0)
+  expect tab.count(css(".picked")) == 1
+  tap(tab, 1.0, 2.0)
+  expect tab.count(css(".picked")) == 0 and move_count(tab) == "0"
+}
+
+test "several steps by key are one move, and turning a corner starts again" {
+  tab = open_for_keys(1)
+  press_all(tab, "space down right right")
+  expect drawn(tab) == ". . ada / . . bea / pip . ." and move_count(tab) == "0"
+  press_all(tab, "enter")
+  expect move_count(tab) == "1" and tab.is_focused("Next drawer")
+  press_all(tab, "enter")
+  expect tab.texts(css("h2")) == ["Round the Back"] and tab.is_focused(css("#board"))
+}
+
+test "Escape, or leaving the board, puts a held line back" {
+  tab = open_for_keys(1)
+  press_all(tab, "space right {each("escape", "tab")}")
+  expect drawn(tab) == first_plan and move_count(tab) == "0"
+}
+
+test "the cursor wraps, and says what it's on" {
+  tab = open_for_keys(13)
+  expect tab.has_text(css("#under-cursor"), "Row 1, column 1: empty.")
+  press_all(tab, "left down")
+  expect tab.texts(css("#under-cursor")) == [
+    "Row 2, column 3: Fern, a fork who has heard about the party and about the cake. The cake is newest.",
+  ]
+}
+
+test "the shortcuts work with nothing in focus" {
+  tab = open_level(1)
+  drag(tab, row(0, 1))
+
+  // This disables the button, which then loses the focus.
+  tab.click("Undo")
+  for (key, count) in [("y", "1"), ("z", "0"), ("y", "1"), ("r", "0")] {
+    press_all(tab, key)
+    expect move_count(tab) == count
+  }
+}
+
+test "Undo in the middle of a drag drops the line" {
+  tab = open_level(1)
+  drag(tab, row(0, 1))
+  point(tab, 1.0, 2.0)
+  tab.pointer_down()
+  point(tab, 1.0, 0.0)
+  tab.press("z")
+  tab.pointer_up()
+  wait(1s)
+  expect drawn(tab) == first_plan and move_count(tab) == "0"
+}
