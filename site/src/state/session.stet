@@ -3,6 +3,7 @@
 import extra/undo
 import ../rules/drawer { Move }
 import ../rules/game { Game }
+import ../rules/hint { Hint, hint_for }
 import ../rules/level { Level }
 import ../rules/whispers { Whisper }
 import ../views/scene { Scene }
@@ -18,6 +19,8 @@ pub helper session(level: Level, motion: slip, on.win: Int) {
 
   // A link of a leak's chain, whose move is shown in place of the latest.
   pub var recalled: Whisper? = none
+
+  pub var hint: Hint? = none
 
   pub live scene = if @talk.is_over {
     Scene.at_rest(@game, @recalled?.move_number else @moves.size)
@@ -59,8 +62,11 @@ pub helper session(level: Level, motion: slip, on.win: Int) {
     @recalled = if @recalled == link { none } else { link }
   }
 
+  pub fn ask_for_hint() { @hint = hint_for(@game) }
+
   fn show_change(before: [Move]) {
     @recalled = none
+    @hint = none
     @talk.skip_to_end()
     if @moves.size == before.size + 1 {
       motion.absorb(@moves[before.size])

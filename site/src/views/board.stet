@@ -1,11 +1,12 @@
 // The open drawer, seen from above.
 import router
 import ../rules/drawer { Drawer }
+import ../rules/hint { Hint }
 import ../state/hand { hand }
 import ../state/slip { slip }
 import ./flights { Flights }
 import ./geometry { places, spot_height, spot_width }
-import ./guides { Guides }
+import ./guides { Guides, Suggestion }
 import ./nests { Nests }
 import ./piece { Piece }
 import ./scene { Scene }
@@ -13,7 +14,7 @@ import ./threads { Threads }
 import ./win { Confetti }
 import ./words { description }
 
-pub view Board(scene: Scene, grip: hand, motion: slip) {
+pub view Board(scene: Scene, grip: hand, motion: slip, hint: Hint?) {
   live width = F64(scene.drawer.columns) * spot_width
   live height = F64(scene.drawer.rows) * spot_height
 
@@ -46,6 +47,7 @@ pub view Board(scene: Scene, grip: hand, motion: slip) {
             <Piece scene={scene} utensil={utensil} at={at}/>
           }
         }
+        if hint is some(:slide(move, _)) { <Suggestion drawer={scene.drawer} move={move}/> }
         <Flights scene={scene}/>
         <Threads scene={scene}/>
         if scene.outcome == :won { <Confetti/> }

@@ -31,6 +31,12 @@ pub view Controls(play: session, best: Int?) {
         disabled={play.game.moves.is_empty()}
         on.click={play.start_over()}
       />
+      <Tool
+        label="Hint"
+        icon={icons.lightbulb}
+        disabled={play.game.outcome() != :playing}
+        on.click={play.ask_for_hint()}
+      />
     </div>
   </section>
 }

@@ -1,5 +1,5 @@
-// The marks on the felt that show what the hand is doing.
-import ../rules/drawer { Drawer, Line, Spot }
+// The marks on the felt that show what the hand is doing, and what it might do.
+import ../rules/drawer { Drawer, Line, Move, Spot }
 import ../state/hand { hand }
 import ./geometry { spot_height, spot_width }
 
@@ -39,4 +39,21 @@ view Frame(spot: Spot, ...rect) {
     rx="14"
     ...
   />
+}
+
+// Outlines a line, with a chevron at its leading end for each spot that it should slide.
+pub view Suggestion(drawer: Drawer, move: Move) {
+  live end = if move.distance > 0 { F64(drawer.length(move.line.axis)) - 0.14 } else { 0.14 }
+  live middle = F64(move.line.index) + 0.5
+  live placing = match move.line.axis {
+    :row => "translate({@end * spot_width} {@middle * spot_height})"
+    :column => "translate({@middle * spot_width} {@end * spot_height}) rotate(90)"
+  }
+
+  <g class="suggestion">
+    <Lane line={move.line}/>
+    <g transform="{@placing} scale({move.distance.clamp(-1, 1)} 1)">
+      for i in 0..move.distance.abs() { <path d="M{-5 - 14 * i}-13l11 13l-11 13"/> }
+    </g>
+  </g>
 }

@@ -21,6 +21,8 @@ header p { margin-top: 0.3rem; line-height: 1.45 }
   color: var(--muted-foreground);
 }
 
+#news.advice { font-style: normal; font-weight: 700; color: var(--foreground) }
+
 .side {
   display: flex;
   flex-direction: column;

@@ -12,12 +12,20 @@ import ./leak { Leak }
 import ./masthead { Masthead }
 import ./plan { Plan }
 import ./win { Onward, Win }
-import ./words { news, recollection }
+import ./words { advice, news, recollection }
 
 pub view Play(level: Level, id: Str, number: Int?, caption: Str, onward: Onward) {
   live motion = slip()
   live play = session(level, @motion, on.win: progress.record_win(id, value))
   live grip = hand(@play, @motion)
+
+  live remark = if @play.hint is some(hint) {
+    advice(hint)
+  } else if @play.recalled is some(link) {
+    recollection(link)
+  } else {
+    news(@play.game)
+  }
 
   var keys = shortcuts.Listener()
 
@@ -27,6 +35,7 @@ pub view Play(level: Level, id: Str, number: Int?, caption: Str, onward: Onward)
       :undo => @play.step_back()
       :redo => @play.step_forward()
       :restart => @play.start_over()
+      :hint => @play.ask_for_hint()
     }
   }
 
@@ -40,10 +49,8 @@ pub view Play(level: Level, id: Str, number: Int?, caption: Str, onward: Onward)
         <p>{level.tip}</p>
       </header>
       <div class="stage">
-        <Board scene={@play.scene} grip={@grip} motion={@motion}/>
-        <p id="news" role="status">
-          if @play.recalled is some(link) { {recollection(link)} } else { {news(@play.game)} }
-        </p>
+        <Board scene={@play.scene} grip={@grip} motion={@motion} hint={@play.hint}/>
+        <p id="news" role="status" class.advice={@play.hint is not none}>{@remark}</p>
       </div>
       <div class="side">
         <Controls play={@play} best={progress.best(id)}/>

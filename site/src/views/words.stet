@@ -1,7 +1,8 @@
 // The sentences that the page says about a game.
 import ../rules/cutlery { Rumor }
-import ../rules/drawer { Spot }
+import ../rules/drawer { Axis, Spot }
 import ../rules/game { Game }
+import ../rules/hint { Hint }
 import ../rules/level { Fact }
 import ../rules/whispers { Whisper }
 import ./scene { Scene }
@@ -46,4 +47,24 @@ pub fn description(scene: Scene, spot: Spot) -> Text {
   heard = if known.is_empty() { "nothing" } else { listed(known.map(rumor => "{rumor.as_heard}")) }
   newest = scene.on_tines(utensil).map(rumor => " {rumor.title} is newest.") else ""
   "{place}: {utensil.called}, a {utensil.kind.name} who has heard {heard}.{newest}"
+}
+
+table direction(axis: Axis, is_forward: Bool) -> Str {
+  :row    | true  => "right"
+  :row    | false => "left"
+  :column | true  => "down"
+  :column | false => "up"
+}
+
+pub fn advice(hint: Hint) -> Text {
+  match hint {
+    :go_back(count) =>
+      "There’s no quick way from here. Undo {count.with_noun("move", "moves")} and ask again."
+    :slide(move, moves_left) => {
+      line = "{move.line.axis.name} {move.line.index + 1}"
+      way = "{direction(move.line.axis, move.distance > 0)} by {move.distance.abs()}"
+      rest = if moves_left == 1 { "you’re done" } else { "you can finish in {moves_left - 1} more" }
+      "Slide {line} {way}, and {rest}."
+    }
+  }
 }

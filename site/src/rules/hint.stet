@@ -1,0 +1,28 @@
+import ./drawer { Move }
+import ./game { Game }
+import ./solver { shortest_win }
+
+// A deeper search would keep the page busy for seconds.
+pub const search_depth = 3
+
+// A way to win from here, or else how many moves to undo to get back to one.
+pub type Hint = slide(move: Move, moves_left: Int) | go_back(count: Int)
+
+// It's none once the game is over.
+pub fn hint_for(game: Game) -> Hint? {
+  if game.outcome() != :playing { return none }
+  solution = game.level.solution
+  on_track = moves_on_track(game)
+  if on_track == game.moves.size { return :slide(solution[on_track], solution.size - on_track) }
+  way = shortest_win(game, search_depth) else return :go_back(game.moves.size - on_track)
+  :slide(way[0], way.size)
+}
+
+// How many of the first moves match the level's solution. This compares the drawers, since a line
+// can reach the same place by going either way round.
+fn moves_on_track(game: Game) -> Int {
+  ideal = Game.replay(game.level, game.level.solution).drawers
+  var count = 0
+  while count < game.moves.size and ideal.get(count + 1) == game.drawers[count + 1] { count += 1 }
+  count
+}

@@ -1,0 +1,33 @@
+import random
+import ../levels/chapters { levels }
+import ./drawer { column, row }
+
+test "the solution still counts if its line goes the other way round" {
+  level = levels[23]
+  expect level.solution[0] == row(0, 2)
+  expect hint_for(Game.replay(level, [row(0, -3)])) == :slide(column(2, -1), 4)
+}
+
+test "there's no hint once the game is over" {
+  expect hint_for(Game.replay(levels[0], [each(row(0, 2), row(1, 1))])) is none
+}
+
+test "after any wandering, following the hints wins when they say that it will" (seed: u32) {
+  var rng = random.new(seed)
+  level = levels[rng.below(levels.size)]
+  var game = Game(level)
+  for move in rng.sample(level.drawer.all_moves(), rng.below(4)) { game.play(move) }
+  if game.outcome() != :playing { return }
+  if hint_for(game) is some(:go_back(count)) {
+    game = Game.replay(level, game.moves[..game.moves.size - count])
+  }
+
+  some(:slide(_, promised)) = hint_for(game) else panic("going back didn't help")
+  for left in reverse 1..=promised {
+    some(:slide(move, moves_left)) = hint_for(game) else panic("the hints ran out")
+    expect moves_left == left
+    game.play(move)
+  }
+
+  expect game.outcome() == :won
+}

@@ -1,0 +1,29 @@
+import test_tabs { css }
+import ../helpers { drag, open_level }
+import ../rules/drawer { column, row }
+
+with test_tabs
+
+test "a hint names a move and marks its line, until something moves" {
+  tab = open_level(4)
+  tab.click("Hint")
+  expect tab.texts(css("#news")) == ["Slide column 4 up by 1, and you can finish in 1 more."]
+  expect tab.attribute(css(".suggestion .lane"), "x") == "336"
+  drag(tab, column(3, -1))
+  expect tab.count(css(".suggestion")) == 0
+  tab.press("h")
+  expect tab.texts(css("#news")) == ["Slide row 1 right by 2, and you’re done."]
+  expect tab.count(css(".suggestion path")) == 2
+  drag(tab, row(0, 2))
+  expect tab.is_disabled("Hint")
+}
+
+test "a hint says how far to go back from a dead end" {
+  // Ada and Bea now both know the cake, so nobody can tell Gus about only the party.
+  tab = open_level(5)
+  drag(tab, column(3, 1))
+  drag(tab, column(0, 1))
+  tab.click("Hint")
+  expect tab.texts(css("#news")) == ["There’s no quick way from here. Undo 2 moves and ask again."]
+  expect tab.count(css(".suggestion")) == 0
+}
