@@ -1,10 +1,12 @@
 import icons { Icon }
 import ../state/progress
 import ./figure { Portrait }
+import ./help { Help }
 import ./menu { Menu }
 
 pub view Masthead(current: Int?) {
   var is_choosing = false
+  var is_helping = false
 
   <header class="masthead">
     <Portrait utensil={:ada} mood={:sly}/>
@@ -17,9 +19,11 @@ pub view Masthead(current: Int?) {
           "★ {progress.stars.sum()}/{progress.stars.size * 3}"
         </span>
       </button>
+      <button class="ghost icon" aria-label="How to play" on.click={@is_helping = true}><Icon name={icons.circle_question_mark}/></button>
     </nav>
   </header>
   if @is_choosing {
     <Menu current={current} on.close={@is_choosing = false}/>
   }
+  if @is_helping { <Help on.close={@is_helping = false}/> }
 }

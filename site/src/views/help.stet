@@ -1,0 +1,48 @@
+import widgets/dialog
+import widgets/shortcuts
+import ../rules/cutlery { Utensil }
+import ./commands { commands }
+import ./dialog_header { DialogHeader }
+import ./figure { Mood, Portrait }
+import ./token { InlineToken }
+
+pub view Help(on.close) {
+  <dialog.Dialog class="help" aria-label="How to play" on.close={on.close()}>
+    <DialogHeader title="How to play" on.close={on.close()}/>
+    <p>
+      "A move slides one row or column as far as you like, and it wraps at the ends. Then everyone "
+      "in the drawer talks to those above, below and beside them. Nobody ever forgets."
+    </p>
+    <ul class="cast">
+      <Role utensil={:pip} mood={:dreamy} title="Pip mustn’t find out.">
+        "It’s her party. She’s a spoon like any other, so keep her away from those who know."
+      </Role>
+      <Role utensil={:bea} mood={:sly} title="Spoons share everything.">
+        "Spoons that touch are nestled, and the whole group pools its rumors. While they’re "
+        "nestled, they don’t listen to forks."
+      </Role>
+      <Role utensil={:fitz} mood={:sly} title="Forks pass on only their newest rumor.">
+        "It’s the one on their tines when the move begins. Of several that they learn at once, "
+        "it’s the lowest on the plan."
+      </Role>
+      <Role utensil={:kit} mood={:sealed} title="Knives pass on nothing.">
+        "They do listen, though."
+      </Role>
+    </ul>
+    <ul class="legend">
+      <li><InlineToken rumor={:party}/>"Knows it"</li>
+      <li><InlineToken rumor={:party} standing={:wanted}/>"Must learn it"</li>
+      <li><InlineToken rumor={:party} standing={:banned}/>"Must never hear it"</li>
+    </ul>
+    <p>
+      "Drag a line, or tap a spot and then where it should go. With keys, the arrows move, Space "
+      "picks up and lets go, and Escape puts back. A win earns a star, beating the count earns "
+      "two, and the fewest possible moves earn three."
+    </p>
+    <shortcuts.Sheet class="keys" commands={commands}/>
+  </dialog.Dialog>
+}
+
+view Role(utensil: Utensil, mood: Mood, title: Str, children: view()) {
+  <li><Portrait utensil={utensil} mood={mood}/><p><b>{title}</b>" " children()</p></li>
+}

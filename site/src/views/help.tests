@@ -1,0 +1,9 @@
+import test_tabs { open_tab }
+
+test "the rules open and close" with test_tabs {
+  tab = open_tab("/")
+  tab.click("How to play")
+  expect tab.is_visible("Knives pass on nothing.")
+  tab.press("escape")
+  expect not tab.is_visible("Knives pass on nothing.") and tab.is_focused("How to play")
+}
