@@ -3,6 +3,7 @@ import ../rules/chain { chain_to }
 import ../rules/game { Game }
 import ../rules/level { Fact }
 import ../rules/whispers { Whisper }
+import ./sound
 
 const time_to_settle = 160ms
 
@@ -30,14 +31,17 @@ pub helper playback(game: Game) {
     restart if running
 
     @hop = 0
+    sound.clink()
     await sleep(time_to_settle)
-    @hop = 1
-    while not @in_flight.is_empty() {
+    hop_count = game.log.map(whisper => hop_of(game, whisper)).max() else 0
+    for next in 1..=hop_count {
+      @hop = next
+      sound.whisper(next)
       await sleep(time_per_hop)
-      @hop = @hop.map(done => done + 1)
     }
 
     @hop = none
+    sound.ending(game.outcome())
   }
 
   pub fn skip_to_end() {

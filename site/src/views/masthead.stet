@@ -1,5 +1,6 @@
 import icons { Icon }
 import ../state/progress
+import ../state/sound
 import ./figure { Portrait }
 import ./help { Help }
 import ./menu { Menu }
@@ -19,7 +20,16 @@ pub view Masthead(current: Int?) {
           "★ {progress.stars.sum()}/{progress.stars.size * 3}"
         </span>
       </button>
-      <button class="ghost icon" aria-label="How to play" on.click={@is_helping = true}><Icon name={icons.circle_question_mark}/></button>
+      <button class="ghost icon" aria-label="How to play" on.click={@is_helping = true}>
+        <Icon name={icons.circle_question_mark}/>
+      </button>
+      <button
+        class="ghost icon"
+        aria-label={if sound.is_muted { "Turn sound on" } else { "Turn sound off" }}
+        on.click={sound.toggle()}
+      >
+        <Icon name={if sound.is_muted { icons.volume_x } else { icons.volume_2 }}/>
+      </button>
     </nav>
   </header>
   if @is_choosing {
