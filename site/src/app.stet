@@ -1,6 +1,10 @@
+import locale
 import router
 import site
+import time
 import ./levels/chapters { chapter_of, levels }
+import ./levels/daily
+import ./state/calendar
 import ./state/progress
 import ./views/play { Play }
 import ./views/win { Onward }
@@ -18,14 +22,21 @@ view Page() {
     @first_unsolved
   }
 
-  <Numbered key={@number} number={@number}/>
+  live day = time.Date.parse(router.query("day") else "")
+
+  if @day is some(day) {
+    <Daily key="{day}" day={day}/>
+  } else {
+    <Numbered key={@number} number={@number}/>
+  }
 }
 
 view Numbered(number: Int) {
+  var today = calendar.today()
   live onward = if number < levels.size {
     Onward { label: "Next drawer", address: "?level={number + 1}" }
   } else {
-    Onward { label: "Back to the start", address: "?level=1" }
+    Onward { label: "Today’s junk drawer", address: "?day={@today}" }
   }
 
   <Play
@@ -33,6 +44,19 @@ view Numbered(number: Int) {
     id={progress.level_id(number)}
     number={number}
     caption="Drawer {number} of {levels.size} · {chapter_of(number)?.title else ""}"
+    onward={@onward}
+  />
+}
+
+view Daily(day: time.Date) {
+  live level = daily.level_for(day)
+  live onward = Onward { label: "The day before", address: "?day={day.plus_days(-1) else day}" }
+
+  <Play
+    level={@level}
+    id={progress.day_id(day)}
+    number={none}
+    caption={locale.date(day)}
     onward={@onward}
   />
 }

@@ -146,11 +146,15 @@ pub fn Drawer.after(self, move: Move) -> Drawer {
 }
 
 // Lines wrap as they slide, but the two ends of a line don't touch, and nor do corners.
+pub fn Spot.is_beside(self, other: Spot) -> Bool {
+  (@row == other.row and (@column - other.column).abs() == 1)
+    or (@column == other.column and (@row - other.row).abs() == 1)
+}
+
 pub fn Drawer.touches(self, a: Utensil, b: Utensil) -> Bool {
   here = @spots.get(a) else return false
   there = @spots.get(b) else return false
-  (here.row == there.row and (here.column - there.column).abs() == 1)
-    or (here.column == there.column and (here.row - there.row).abs() == 1)
+  here.is_beside(there)
 }
 
 pub fn Drawer.nestles(self, a: Utensil, b: Utensil) -> Bool {

@@ -1,6 +1,7 @@
 // The best result at each level, which is kept in the browser.
 import json { Json }
 import storage
+import time
 import ../levels/chapters { levels }
 
 data Progress { fewest_moves: Map<Text, Int> = Map() }
@@ -9,6 +10,8 @@ Progress is Json
 live saved = storage.slot("progress", Progress {})
 
 pub fn level_id(number: Int) -> Text { "level-{number}" }
+
+pub fn day_id(day: time.Date) -> Text { "day-{day}" }
 
 pub fn best(id: Str) -> Int? { @saved.value.fewest_moves.get(id) }
 

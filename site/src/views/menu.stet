@@ -1,11 +1,14 @@
 // The choice of levels. They're all open from the start.
 import widgets/dialog
 import ../levels/chapters { chapters, levels }
+import ../state/calendar
 import ../state/progress
 import ./dialog_header { DialogHeader }
 import ./stars { Stars }
 
 pub view Menu(current: Int?, on.close) {
+  var today = calendar.today()
+
   <dialog.Dialog class="menu" aria-label="Drawers" on.close={on.close()}>
     <DialogHeader title="Pick a drawer" on.close={on.close()}/>
     <div class="chest">
@@ -25,5 +28,14 @@ pub view Menu(current: Int?, on.close) {
         </section>
       }
     </div>
+    <section class="daily">
+      <h3>"A new one every day"</h3>
+      <a href="?day={@today}" on.click={on.close()}>
+        <span class="label">
+          <b>"Today’s junk drawer"</b>
+          if progress.best(progress.day_id(@today)) is some(count) { " · done in {count}" }
+        </span>
+      </a>
+    </section>
   </dialog.Dialog>
 }
