@@ -21,8 +21,22 @@ pub fn level_for(day: time.Date) -> Level {
       .map(whisper => Fact { utensil: whisper.listener, rumor: whisper.rumor })
     level = Level { ..game.level, must_learn: learned, solution: game.moves }
 
-    if shortest_win(Game(level), move_count - 1) is none { return level }
+    if not has_shortcut(level) { return pared_down(level) }
   }
+}
+
+fn has_shortcut(level: Level) -> Bool { shortest_win(Game(level), move_count - 1) is not none }
+
+// Drops every goal that the puzzle is just as long without, so that the plan is short enough to
+// read.
+fn pared_down(full: Level) -> Level {
+  var level = copy full
+  for goal in full.must_learn {
+    leaner = Level { ..level, must_learn: level.must_learn.filter(other => other != goal) }
+    if not has_shortcut(leaner) { level = leaner }
+  }
+
+  level
 }
 
 // The three spoons who know something start apart from everyone. It's none if that leaves no room.
