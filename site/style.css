@@ -4,6 +4,7 @@
 
 :root {
   --radius: 12px;
+  --font-size: 0.9375rem;
   --font-heading: "Iowan Old Style", "Palatino Linotype", Palatino, Georgia, serif;
   --wall: light-dark(#f6ecd9, #1d1916);
   --paper: light-dark(#fffcf4, #2a2520);

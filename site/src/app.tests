@@ -1,4 +1,4 @@
-import test_tabs { css, wait }
+import test_tabs { css, open_blank_tab, wait }
 import ./helpers { drag, drawn, move_count, open_level, point }
 import ./rules/drawer { column, row }
 
@@ -90,4 +90,21 @@ test "a second finger is ignored, and an interrupted drag isn't a move" {
   tab.cancel_touch()
   wait(1s)
   expect drawn(tab) == first_plan and move_count(tab) == "0"
+}
+
+test "the page fits a small phone, with its fullest row of controls" {
+  tab = open_blank_tab()
+  tab.store(:local, "progress", `{"fewest_moves": {"level-24": 12}}`)
+  tab.resize(320, 640)
+  tab.visit("/?level=24")
+  wait(1s)
+  drag(tab, row(1, -1))
+  expect tab.count(css(".leak")) == 1 and not tab.overflows_horizontally(css("html"))
+  tab.click(each("Drawers", "How to play"))
+  expect not tab.overflows_horizontally(css("dialog"))
+}
+
+test "nothing that's done at random breaks the page" {
+  set_time_limit(120s)
+  open_level(each(1, 15)).run_random_steps(60)
 }

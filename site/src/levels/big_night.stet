@@ -73,7 +73,8 @@ pub const levels: List<Level> = [
   },
   Level {
     title: "Surprise!",
-    tip: "It’s tonight. Get everyone ready, and keep Pip sweetly clueless for one more evening.",
+    tip: "It’s tonight. Get everyone ready, and keep Pip sweetly clueless for a few minutes more.",
+    is_finale: true,
     drawer: Drawer.from_plan([
       "dot  .    bea  .    cleo",
       "kit  kay  .    pip  .   ",

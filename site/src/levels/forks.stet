@@ -17,7 +17,7 @@ pub const levels: List<Level> = [
   },
   Level {
     title: "Through the Tines",
-    tip: "A fork that overhears several rumors at once keeps the last in the list on its tines. That makes Fern a filter.",
+    tip: "A fork that overhears several rumors at once keeps the last on the plan on its tines. That makes Fern a filter.",
     drawer: Drawer.from_plan([
       "ada  .    .   ",
       ".    kit  pip ",

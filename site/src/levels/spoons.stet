@@ -4,7 +4,7 @@ import ../rules/level { Level, facts }
 pub const levels: List<Level> = [
   Level {
     title: "Psst!",
-    tip: "Ada knows about the party, and Bea should too. Drag Ada’s row until she lies next to Bea. Keep them both away from Pip.",
+    tip: "The spoons are planning a surprise party for Pip. Drag Ada’s row until she lies next to Bea and can tell her. Keep them both away from Pip!",
     drawer: Drawer.from_plan([
       "ada  .    .   ",
       ".    .    bea ",

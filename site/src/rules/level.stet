@@ -14,6 +14,8 @@ pub data Level {
   must_never_hear: List<Fact>,
   // One of the shortest ways to win.
   solution: List<Move>,
+  // Whether the party begins when this level is won.
+  is_finale: Bool = false,
 }
 
 // Reads a list such as "ada party cake, bea gift".

@@ -4,7 +4,7 @@
 .destination { stroke: var(--gold); stroke-width: 2; stroke-dasharray: 7 7; opacity: 0.75 }
 
 .suggestion { stroke: var(--gold); stroke-linecap: round; stroke-linejoin: round }
-.suggestion .lane { fill: rgb(242 182 50 / 0.1); stroke-width: 3 }
+.suggestion .lane { fill: none; stroke-width: 3 }
 
 .suggestion path {
   fill: none;

@@ -1,6 +1,7 @@
 .help { width: min(38rem, 100vw - 1.5rem); max-width: none }
 
-ul { display: flex; margin: 0; padding: 0; list-style: none }
+.help > p, .keys { margin-block: 0.75rem 0 }
+ul { display: flex; margin: 1rem 0 0; padding: 0; list-style: none }
 li { display: flex; align-items: center; gap: 0.6rem; margin: 0 }
 
 .cast { --portrait-size: 3.2rem; flex-direction: column; gap: 0.7rem }

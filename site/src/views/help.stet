@@ -23,7 +23,7 @@ pub view Help(on.close) {
       </Role>
       <Role utensil={:fitz} mood={:sly} title="Forks pass on only their newest rumor.">
         "It’s the one on their tines when the move begins. Of several that they learn at once, "
-        "it’s the lowest on the plan."
+        "it’s the last on the plan."
       </Role>
       <Role utensil={:kit} mood={:sealed} title="Knives pass on nothing.">
         "They do listen, though."

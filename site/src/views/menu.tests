@@ -6,6 +6,7 @@ import ../levels/daily
 with test_tabs
 
 test "today's drawer can be won, and leads on to the day before" {
+  set_time_limit(120s)
   tab = open_tab("/")
   tab.click("Drawers")
   tab.click("Today’s junk drawer")

@@ -19,6 +19,12 @@ text {
   text-anchor: middle;
 }
 
+/* A phone draws the drawer small, so its writing has to be larger. */
+@media (max-width: 30rem) {
+  text { font-size: 18px }
+  .piece :global(.token) { scale: 1.12 }
+}
+
 .badge-known, .badge-leaked { animation: pop 0.35s ease-out }
 
 @keyframes pop {

@@ -13,9 +13,9 @@ h2 { font-size: 1.6rem; line-height: 1.15 }
 header p { margin-top: 0.3rem; line-height: 1.45 }
 
 #news {
-  min-height: 1.4em;
+  min-height: 2.7em;
   margin-top: 1.75rem;
-  font: italic 1.05rem/1.35 var(--font-heading);
+  font: italic 1rem/1.35 var(--font-heading);
   text-align: center;
   text-wrap: balance;
   color: var(--muted-foreground);

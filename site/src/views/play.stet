@@ -11,6 +11,7 @@ import ./controls { Controls }
 import ./leak { Leak }
 import ./masthead { Masthead }
 import ./plan { Plan }
+import ./reminders { Reminders }
 import ./win { Onward, Win }
 import ./words { advice, news, recollection }
 
@@ -57,6 +58,7 @@ pub view Play(level: Level, id: Str, number: Int?, caption: Str, onward: Onward)
         if @play.scene.outcome == :won { <Win game={@play.game} onward={onward}/> }
         if @play.scene.outcome == :leaked { <Leak play={@play}/> }
         <Plan scene={@play.scene}/>
+        if @play.scene.outcome == :playing { <Reminders drawer={level.drawer}/> }
       </div>
     </main>
   </div>

@@ -58,14 +58,15 @@ pub fn Scene.standing(self, fact: Fact) -> Standing? {
   if @level.must_learn.has(fact) { :wanted } else { none }
 }
 
+// After a win, a party hat takes its place.
 pub fn Scene.on_tines(self, utensil: Utensil) -> Rumor? {
-  if utensil.kind == :fork { newest(@log, utensil) } else { none }
+  if utensil.kind == :fork and @outcome != :won { newest(@log, utensil) } else { none }
 }
 
 pub fn Scene.mood(self, utensil: Utensil) -> Mood {
   if Rumor.all.any(rumor => @standing(Fact { utensil, rumor }) == :leaked) { return :shocked }
+  if @outcome == :won and (utensil != :pip or @level.is_finale) { return :delighted }
   if utensil == :pip { return :dreamy }
-  if @outcome == :won { return :delighted }
   if newest(@log, utensil) is none { return :blank }
   if utensil.kind == :knife { :sealed } else { :sly }
 }

@@ -18,7 +18,13 @@ fn praise(game: Game) -> Text {
 
 pub view Win(game: Game, onward: Onward) {
   <section class="verdict win" role="alert" aria-label="A win">
-    <h3>"Pip doesn’t suspect a thing."</h3>
+    <h3>
+      if game.level.is_finale {
+        "Surprise! Pip had no idea."
+      } else {
+        "Pip doesn’t suspect a thing."
+      }
+    </h3>
     <p>{praise(game)}</p>
     <footer>
       <Stars count={game.level.stars(game.moves.size)}/>

@@ -1,5 +1,6 @@
 import test_tabs { BrowserTab, css, open_blank_tab, open_tab, wait }
 import ../helpers { drag, move_count, open_level }
+import ../levels/chapters { levels }
 import ../rules/drawer { column, row }
 
 with test_tabs
@@ -66,4 +67,13 @@ test "the menu shows the stars of each level, and opens any of them" {
 test "an address that names no level opens the first" {
   tab = open_tab("/?level={each("0", "25", "-1", "soup", "")}")
   expect tab.texts(css("h2")) == ["Psst!"]
+}
+
+test "the party begins only after the last level" {
+  set_time_limit(120s)
+  (number, heading, hats) =
+    each((14, "Pip doesn’t suspect a thing.", 3), (24, "Surprise! Pip had no idea.", 12))
+  tab = open_level(number)
+  for move in levels[number - 1].solution { drag(tab, move) }
+  expect tab.texts(css(".win h3")) == [heading] and tab.count(css(".piece .hat")) == hats
 }
