@@ -12,17 +12,21 @@ pub spec fn follows(game: Game, link: Whisper, next: Whisper) -> Bool {
     and game.drawers[next.move_number].touches(link.listener, next.listener)
 }
 
+// Whether these whispers, all from the game's log, lead unbroken from someone who knew the rumor at
+// the start to the utensil.
+pub spec fn carried(game: Game, chain: [Whisper], fact: Fact) -> Bool {
+  chain.size > 0
+    and chain[0].teller is none
+    and game.level.known.has(Fact { utensil: chain[0].listener, rumor: fact.rumor })
+    and chain[chain.size - 1].listener == fact.utensil
+    and (every link in chain { game.log.has(link) and link.rumor == fact.rumor })
+    and every i in 1..chain.size { follows(game, chain[i - 1], chain[i]) }
+}
+
 // The whispers that carried the rumor to the utensil, in order. It's empty if it hasn't heard.
 pub fn chain_to(game: Game, fact: Fact) -> List<Whisper> {
   claim terminates
-  claim result.is_empty() == not game.holds(fact)
-  claim every link in result { game.log.has(link) and link.rumor == fact.rumor }
-  claim every i in 1..result.size { follows(game, result[i - 1], result[i]) }
-  claim if result.last() is some(last) { last.listener == fact.utensil }
-  claim if result.first() is some(first) {
-    first.teller is none
-      and game.level.known.has(Fact { utensil: first.listener, rumor: fact.rumor })
-  }
+  claim if game.holds(fact) { carried(game, result, fact) } else { result.is_empty() }
 
   at = game.log.find_where(whisper => whisper.tells(fact.utensil, fact.rumor)) else return []
   chain_ending_at(game, at)
@@ -46,5 +50,29 @@ fn chain_ending_at(game: Game, at: Int) -> List<Whisper> {
 
 // A chain for each secret that has got out.
 pub fn leaks(game: Game) -> List<List<Whisper>> {
-  game.level.must_never_hear.filter(fact => game.holds(fact)).map(fact => chain_to(game, fact))
+  // No leak goes unnamed, and nobody is blamed in a game that has none.
+  claim every fact in game.level.must_never_hear {
+    game.holds(fact) == any chain in result { carried(game, chain, fact) }
+  }
+
+  claim every chain in result {
+    any fact in game.level.must_never_hear { carried(game, chain, fact) }
+  }
+
+  var chains = List<List<Whisper>>()
+  for done, fact in game.level.must_never_hear {
+    invariant every chain in chains {
+      any secret in game.level.must_never_hear { carried(game, chain, secret) }
+    }
+
+    invariant every secret in game.level.must_never_hear[..done] {
+      if game.holds(secret) {
+        any chain in chains { carried(game, chain, secret) }
+      }
+    }
+
+    if game.holds(fact) { chains.push(chain_to(game, fact)) }
+  }
+
+  chains
 }

@@ -3,7 +3,7 @@ import ./cutlery { Rumor, Utensil }
 import ./drawer { Drawer, Move }
 import ./level { Fact, Level }
 import ./nestling { group_knows }
-import ./talk { talk }
+import ./talk { has_to_tell, talk }
 import ./whispers { Whisper, is_genuine, knows }
 
 pub type Outcome = playing | won | leaked
@@ -31,6 +31,9 @@ pub type Game {
   }
 
 pub fn Game.new(level: Level) -> Game {
+  claim result.moves.is_empty() and identical(result.drawer(), level.drawer)
+  claim every fact: Fact { result.holds(fact) == level.known.has(fact) }
+
   log = level.known.map(fact => Whisper {
     rumor: fact.rumor,
     teller: none,
@@ -82,6 +85,21 @@ pub fn Game.play(edit self, move: Move) {
       knows(@log, spoon, rumor) == group_knows(@drawer(), old @log, spoon, rumor)
     }
   }
+
+  // Everyone else learns exactly what its neighbors have to tell.
+  claim every listener: Utensil, rumor: Rumor {
+    if old @allows(move) and not @drawer().is_nestled(listener) {
+      knows(@log, listener, rumor)
+        == (knows(old @log, listener, rumor) or any teller: Utensil {
+          @drawer().touches(teller, listener) and has_to_tell(@drawer(), old @log, teller, rumor)
+        })
+    }
+  }
+
+  // The record of earlier moves is never rewritten.
+  claim identical(@level, old @level)
+  claim every i, earlier in old @drawers { identical(@drawers[i], earlier) }
+  claim every i, earlier in old @log { @log[i] == earlier }
 
   if not @allows(move) { return }
   at_rest = @drawer().after(move)
