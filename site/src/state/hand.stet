@@ -2,7 +2,7 @@
 import ../rules/drawer { Axis, Line, Move, Spot }
 import ../views/geometry { Point, point_of, spot_at, spot_height, spot_width }
 import ./session { session }
-import ./slip { slip }
+import ./gliding { slip }
 
 // A press that goes no further than this, in spots, is a tap. A drag that comes back this close
 // may turn from a row to a column.

@@ -8,7 +8,7 @@ import ../rules/level { Level }
 import ../rules/whispers { Whisper }
 import ../views/scene { Scene }
 import ./playback { playback }
-import ./slip { slip }
+import ./gliding { slip }
 
 pub helper session(level: Level, motion: slip, on.win: Int) {
   var moves: List<Move> = []

@@ -3,7 +3,7 @@ import router
 import ../rules/drawer { Drawer }
 import ../rules/hint { Hint }
 import ../state/hand { hand }
-import ../state/slip { slip }
+import ../state/gliding { slip }
 import ./flights { Flights }
 import ./geometry { places, spot_height, spot_width }
 import ./guides { Guides, Suggestion }

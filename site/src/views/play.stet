@@ -4,7 +4,7 @@ import ../rules/level { Level }
 import ../state/hand { hand }
 import ../state/progress
 import ../state/session { session }
-import ../state/slip { slip }
+import ../state/gliding { slip }
 import ./board { Board }
 import ./commands { commands }
 import ./controls { Controls }
