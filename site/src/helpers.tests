@@ -1,6 +1,5 @@
 // Steps and questions that the page tests share.
 import test_tabs { BrowserTab, css, open_tab, wait }
-import ./rules/cutlery { Utensil }
 import ./rules/drawer { Move }
 import ./views/geometry { spot_height, spot_width }
 

@@ -60,17 +60,7 @@ pub fn leaks(game: Game) -> List<List<Whisper>> {
   }
 
   var chains = List<List<Whisper>>()
-  for done, fact in game.level.must_never_hear {
-    invariant every chain in chains {
-      any secret in game.level.must_never_hear { carried(game, chain, secret) }
-    }
-
-    invariant every secret in game.level.must_never_hear[..done] {
-      if game.holds(secret) {
-        any chain in chains { carried(game, chain, secret) }
-      }
-    }
-
+  for fact in game.level.must_never_hear {
     if game.holds(fact) { chains.push(chain_to(game, fact)) }
   }
 

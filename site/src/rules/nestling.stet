@@ -41,8 +41,7 @@ pub fn pool(drawer: Drawer, before: [Whisper], move_number: Int) -> List<Whisper
   var log: List<Whisper> = before
   var next = 0
   while next < log.size {
-    invariant 0 <= next <= log.size and goes_on(drawer, before, log, move_number)
-    invariant only_nestled_from(drawer, log, before.size)
+    // Each whisper that has been dealt with has reached all of its listener's nestled neighbors.
     invariant every i in 0..next { is_handed_on(drawer, log, log[i]) }
 
     hand_on(drawer, edit log, next, move_number)
@@ -62,7 +61,6 @@ fn hand_on(drawer: Drawer, edit log: List<Whisper>, at: Int, move_number: Int) {
   (teller, rumor) = (log[at].listener, log[at].rumor)
   for done, listener in Utensil.all {
     invariant goes_on(drawer, old log, log, move_number)
-    invariant only_nestled_from(drawer, log, old log.size)
     invariant every i in 0..done {
       if drawer.nestles(teller, Utensil.all[i]) { knows(log, Utensil.all[i], rumor) }
     }

@@ -4,7 +4,7 @@ import ../rules/level { Level }
 import ../state/hand { hand }
 import ../state/progress
 import ../state/session { session }
-import ../state/gliding { slip }
+import ../state/gliding
 import ./board { Board }
 import ./commands { commands }
 import ./controls { Controls }
@@ -16,7 +16,7 @@ import ./win { Onward, Win }
 import ./words { advice, news, recollection }
 
 pub view Play(level: Level, id: Str, number: Int?, caption: Str, onward: Onward) {
-  live motion = slip()
+  live motion = gliding.slip()
   live play = session(level, @motion, on.win: progress.record_win(id, value))
   live grip = hand(@play, @motion)
 

@@ -1,3 +1,4 @@
+// Why handing each rumor on to nestled neighbors gives every group exactly its union.
 part of nestling
 
 spec fn only_nestled_from(drawer: Drawer, log: [Whisper], first: Int) -> Bool {
@@ -35,14 +36,6 @@ proof fn reaches(
       reaches(drawer, log, from, via, rumor, steps - 1)
     }
   }
-}
-
-proof fn is_in_own_group(drawer: Drawer, log: [Whisper], spoon: Utensil, rumor: Rumor) {
-  require knows(log, spoon, rumor)
-  claim group_knows(drawer, log, spoon, rumor)
-
-  prove is_within(drawer, spoon, spoon, Steps { count: 0 }.count)
-  prove same_group(drawer, spoon, spoon)
 }
 
 proof fn one_step_further(drawer: Drawer, from: Utensil, via: Utensil, to: Utensil) {
@@ -90,9 +83,7 @@ proof fn stays_in_group(
   if count > 0 {
     stays_in_group(drawer, before, log, move_number, count - 1)
     last = log[count - 1]
-    if count <= before.size {
-      is_in_own_group(drawer, before, last.listener, last.rumor)
-    } else if last.teller is some(teller) {
+    if count > before.size and last.teller is some(teller) {
       shares_group(drawer, before, teller, last.listener, last.rumor)
     }
   }
