@@ -31,7 +31,12 @@ test "a held line shows who would nestle, and nobody talks until it's let go" {
   point(tab, 0.1, 2.2)
   wait(2s)
   expect tab.attribute(css(".nest"), "data-pair") == "ada bea"
+  expect ["x", "y", "width", "height"].filter_map(name => tab.attribute(css(".nest"), name))
+    == ["228", "4", "104", "264"]
+
+  // Ada is partway off the right side, and so partway in at the left.
   expect tab.count(css("[data-utensil=ada]")) == 2
+  expect tab.count(css("[data-utensil=ada][transform^='translate(-']")) == 1
   expect tab.count(css("[data-utensil=bea] .known")) == 0
   point(tab, 0.0, 0.3)
   tab.pointer_up()

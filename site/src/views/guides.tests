@@ -9,6 +9,7 @@ test "a hint names a move and marks its line, until something moves" {
   tab.click("Hint")
   expect tab.texts(css("#news")) == ["Slide column 4 up by 1, and you can finish in 1 more."]
   expect tab.attribute(css(".suggestion .lane"), "x") == "336"
+  expect tab.count(css(".suggestion [transform$='rotate(90) scale(-1 1)']")) == 1
   drag(tab, column(3, -1))
   expect tab.count(css(".suggestion")) == 0
   tab.press("h")

@@ -29,6 +29,9 @@ test "picking a link shows the drawer as it was then, and picking it again comes
   expect drawn(tab) == ". . bea pip / . . kit . / ada fern . ."
   expect tab.texts(css("#news")) == ["On move 1, Fern passed it on to Ada."]
   expect tab.attribute(css(".thread"), "data-link") == "fern ada"
+
+  // It runs leftward, from the edge of Fern's face to just short of Ada's.
+  expect tab.attribute(css(".thread"), "d") == "M139 316Q112 342 91 316"
   expect tab.count(css(".piece .leaked")) == 0
   tab.click("On move 1, Fern passed it on to Ada.")
   expect drawn(tab) == "pip ada . bea / . . kit . / . fern . ."

@@ -1,8 +1,11 @@
-import test_tabs { css, wait }
+import test_tabs { BrowserTab, css, wait }
 import ../helpers { drag, open_level, point }
 import ../rules/drawer { column, row }
 
 with test_tabs
+
+// Where the rumor in the air set out from, as seen from its listener.
+fn flight_origin(tab: BrowserTab) -> Text? { tab.attribute(css(".flight"), "style") }
 
 test "the plan lists who must learn each rumor, and who must never hear it" {
   tab = open_level(5)
@@ -37,12 +40,21 @@ test "a rumor is seen to cross a group one spoon at a time" {
   tab.pointer_up()
   wait(300ms)
   expect tab.count(css(".flight")) == 1 and tab.count(css("#plan-party .heard")) == 0
+  expect flight_origin(tab) == "--from-x: 0px; --from-y: -136px;"
   wait(380ms)
   expect tab.texts(css("#plan-party .heard b")) == ["Edie"]
+  wait(380ms)
+  expect flight_origin(tab) == "--from-x: 112px; --from-y: 0px;"
   tab.click("Undo")
   expect tab.count(css(".flight")) == 0
   wait(3s)
   expect tab.count(css("#plan-party .heard")) == 0
+}
+
+test "a nest lies under both spoons of a pair" {
+  tab = open_level(15)
+  expect ["x", "y", "width", "height"].filter_map(name => tab.attribute(css(".nest"), name))
+    == ["228", "4", "216", "128"]
 }
 
 test "a fork shows its newest rumor on its tines" {
