@@ -43,7 +43,8 @@ These hold for every drawer and every move, in the calls that return. The claims
 site/src/rules.
 
 - **Sliding.** A move shifts its line by its distance, with wrapping, and leaves the rest alone.
-  Nobody is lost, falls out or lands on anyone else. (drawer.stet)
+  Nobody is lost, falls out or lands on anyone else. A slide that's shorter than its line is never
+  refused until the game is over. (drawer.stet, game.stet)
 - **Nobody forgets.** A move takes no rumor from anyone, and never rewrites the record. (game.stet)
 - **Exactly the union.** After a move, a nestled spoon knows a rumor if and only if some member of
   its group, of whatever shape, knew it before. (game.stet, nestling.stet)
@@ -61,7 +62,8 @@ site/src/rules.
 - That each level can be won in its number of moves, by the real rules, and in no fewer. The search
   for a shorter way uses a fast copy of the rules, which is compared with them on random games.
 - Hints, stars and the junk drawer, of which 90 days are tried. Its search has no limit on tries.
-- All that the page shows and does. Page tests read back the drawing, the plan, the chain and the
+- All that the page shows and does, including that it hands the rules the right moves.
+  Page tests read back the drawing, the plan, the chain and the
   scores, and try drags, fingers, taps, keys and interruptions. No test listens to the sound, and
   nobody has tried the page with a screen reader.
 

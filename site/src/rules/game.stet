@@ -66,6 +66,13 @@ pub fn Game.outcome(self) -> Outcome {
 }
 
 pub fn Game.allows(self, move: Move) -> Bool {
+  // While the game is on, no slide is refused unless it would change nothing.
+  claim if @outcome() == :playing and 0 < move.distance.abs() < @drawer().length(move.line.axis) {
+    result
+  }
+
+  claim if @outcome() != :playing { not result }
+
   @outcome() == :playing and not @drawer().is_full_turn(move)
 }
 
