@@ -1,6 +1,7 @@
 import ../rules/game { Game }
 import ../rules/solver { shortest_win }
 import ../rules/talk { talk }
+import ./helpers { fingerprint }
 
 test "every level is in one chapter" {
   expect chapters.sum(chapter => chapter.last - chapter.first + 1) == levels.size
@@ -30,4 +31,10 @@ test "each level names only utensils that are in it, and keeps a secret from Pip
   expect named.all(fact => level.drawer.spots.has(fact.utensil) and level.rumors().has(fact.rumor))
   expect level.must_never_hear.any(fact => fact.utensil == :pip)
   expect not level.must_learn.any(fact => level.known.has(fact))
+}
+
+// Bests are saved by a level's number. So add new levels at the end, and if an old one has to
+// change, give it a new id in progress.stet.
+test "the first 24 levels stay the puzzles that their bests were saved for" {
+  expect fingerprint(levels[..24]) == "11e2fbfd6710"
 }

@@ -1,6 +1,6 @@
 import test_tabs { css, open_tab, wait }
 import time
-import ../helpers { drag }
+import ../helpers { drag, drawn }
 import ../levels/daily
 
 with test_tabs
@@ -21,6 +21,12 @@ test "today's drawer can be won, and leads on to the day before" {
   expect tab.address() == "/?day=2027-02-28" and tab.count(css("#best")) == 0
   tab.click("Drawers")
   expect tab.is_visible("Today’s junk drawer · done in 4")
+}
+
+test "the browser deals a day the drawer that's pinned for it in daily.tests" {
+  tab = open_tab("/?day=2027-01-08")
+  expect drawn(tab) == "kit . . cleo / . ada . . / edie . pip . / flo kay . bea"
+  expect tab.texts(css(".tell b")) == ["Cleo", "Kay", "Kay", "Flo", "Kay"]
 }
 
 test "a day that isn't one opens the first level" {
