@@ -72,6 +72,11 @@ pub fn Drawer.length(self, axis: Axis) -> Length {
   if axis == :row { @columns } else { @rows }
 }
 
+// How many rows there are, or how many columns.
+pub fn Drawer.line_count(self, axis: Axis) -> Length {
+  if axis == :row { @rows } else { @columns }
+}
+
 pub fn Spot.line(self, axis: Axis) -> Line {
   Line { axis, index: if axis == :row { @row } else { @column } }
 }
@@ -91,16 +96,61 @@ pub fn Drawer.is_full_turn(self, move: Move) -> Bool {
   move.distance.floor_mod(@length(move.line.axis)) == 0
 }
 
+// Whether the move slides one of this drawer's own lines to somewhere new.
+pub fn Drawer.can_slide(self, move: Move) -> Bool {
+  0 <= move.line.index < @line_count(move.line.axis) and not @is_full_turn(move)
+}
+
+// Whether the two moves take the same line to the same place, by either way round.
+pub spec fn are_alike(drawer: Drawer, a: Move, b: Move) -> Bool {
+  a.line == b.line
+    and a.distance.floor_mod(drawer.length(a.line.axis))
+      == b.distance.floor_mod(drawer.length(a.line.axis))
+}
+
 // Every different move, each by its shorter way round.
 pub fn Drawer.all_moves(self) -> List<Move> {
+  claim terminates
+  claim every move in result { @can_slide(move) }
+  claim every move: Move {
+    if @can_slide(move) {
+      any listed in result { are_alike(self, listed, move) }
+    }
+  }
+
+  @moves_along(:row) + @moves_along(:column)
+}
+
+fn Drawer.moves_along(self, axis: Axis) -> List<Move> {
+  claim every move in result { @can_slide(move) }
+  claim every move: Move {
+    if move.line.axis == axis and @can_slide(move) {
+      any listed in result { are_alike(self, listed, move) }
+    }
+  }
+
+  length = @length(axis)
   var moves = List<Move>()
-  for (axis, line_count) in [(Axis.row, @rows), (Axis.column, @columns)] {
-    length = @length(axis)
-    for index in 0..line_count {
-      for ahead in 1..length {
-        distance = if ahead * 2 <= length { ahead } else { ahead - length }
-        moves.push(Move { line: Line { axis, index }, distance })
+  for index in 0..@line_count(axis) {
+    invariant every move: Move {
+      if move.line.axis == axis and @can_slide(move) and move.line.index < index {
+        any listed in moves { are_alike(self, listed, move) }
       }
+    }
+
+    for ahead in 1..length {
+      invariant every move: Move {
+        if move.line.axis == axis
+            and @can_slide(move)
+            and (move.line.index < index
+              or (move.line.index == index and move.distance.floor_mod(length) < ahead)) {
+          any listed in moves { are_alike(self, listed, move) }
+        }
+      }
+
+      distance = if ahead * 2 <= length { ahead } else { ahead - length }
+      prove distance.floor_mod(length) == ahead
+      moves.push(Move { line: Line { axis, index }, distance })
     }
   }
 
@@ -147,11 +197,15 @@ pub fn Drawer.after(self, move: Move) -> Drawer {
 
 // Lines wrap as they slide, but the two ends of a line don't touch, and nor do corners.
 pub fn Spot.is_beside(self, other: Spot) -> Bool {
+  claim result == ((@row - other.row).abs() + (@column - other.column).abs() == 1)
+
   (@row == other.row and (@column - other.column).abs() == 1)
     or (@column == other.column and (@row - other.row).abs() == 1)
 }
 
 pub fn Drawer.touches(self, a: Utensil, b: Utensil) -> Bool {
+  claim result == (@spots.has(a) and @spots.has(b) and @spots[a].is_beside(@spots[b]))
+
   here = @spots.get(a) else return false
   there = @spots.get(b) else return false
   here.is_beside(there)

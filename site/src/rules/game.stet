@@ -66,14 +66,20 @@ pub fn Game.outcome(self) -> Outcome {
 }
 
 pub fn Game.allows(self, move: Move) -> Bool {
+  spec is_in_drawer = 0
+    <= move.line.index
+    < if move.line.axis == :row { @drawer().rows } else { @drawer().columns }
+
   // While the game is on, no slide is refused unless it would change nothing.
-  claim if @outcome() == :playing and 0 < move.distance.abs() < @drawer().length(move.line.axis) {
+  claim if @outcome() == :playing
+      and is_in_drawer
+      and 0 < move.distance.abs() < @drawer().length(move.line.axis) {
     result
   }
 
-  claim if @outcome() != :playing { not result }
+  claim if @outcome() != :playing or not is_in_drawer { not result }
 
-  @outcome() == :playing and not @drawer().is_full_turn(move)
+  @outcome() == :playing and @drawer().can_slide(move)
 }
 
 // Slides a line and lets everyone talk. It does nothing once the game is over.

@@ -25,6 +25,12 @@ test "sliding a line all the way round isn't a move" {
   expect Game.replay(sample(), [row(0, 6), column(0, -2), row(1, 0)]).moves.is_empty()
 }
 
+test "a line that isn't in the drawer can't be slid to let the talk go on for free" {
+  level = level_of(["ada fern bea", "kit knox kay"], "ada party", "bea party", "")
+  move = each(row(2, 1), row(-1, 1), column(3, 1), column(-1, 1))
+  expect Game.replay(level, [move, move]).moves.is_empty()
+}
+
 test "stars go by the number of moves" {
   level = Level { ..sample(), solution: [row(0, 1), row(0, 3)] }
   expect level.count_to_beat() == 4
