@@ -4,7 +4,7 @@ import ./drawer { Drawer, Move }
 import ./level { Fact, Level }
 import ./nestling { group_knows }
 import ./talk { has_to_tell, talk }
-import ./whispers { Whisper, is_genuine, knows }
+import ./whispers { Whisper, has_right_newest, is_genuine, is_news, knows, newest }
 
 pub type Outcome = playing | won | leaked
 
@@ -26,13 +26,18 @@ pub type Game {
     if @log[i].teller is none {
       @level.known.has(Fact { utensil: @log[i].listener, rumor: @log[i].rumor })
     } else {
-      is_genuine(@drawers[@log[i].move_number], @log, i)
+      is_genuine(@drawers[@log[i].move_number], @log, i) and is_news(@log, i)
     }
   }
 
 pub fn Game.new(level: Level) -> Game {
   claim result.moves.is_empty() and identical(result.drawer(), level.drawer)
   claim every fact: Fact { result.holds(fact) == level.known.has(fact) }
+
+  // A fork starts with the last rumor that's listed for it as its newest.
+  claim every fork: Utensil {
+    newest(result.log, fork) == level.known.last_where(fact => fact.utensil == fork)?.rumor
+  }
 
   log = level.known.map(fact => Whisper {
     rumor: fact.rumor,
@@ -84,6 +89,7 @@ pub fn Game.allows(self, move: Move) -> Bool {
 
 // Slides a line and lets everyone talk. It does nothing once the game is over.
 pub fn Game.play(edit self, move: Move) {
+  claim terminates
   claim if old @allows(move) { @moves == old @moves + [move] } else { identical(self, old self) }
   claim if old @allows(move) { @drawer() == old @drawer().after(move) }
 
@@ -107,6 +113,10 @@ pub fn Game.play(edit self, move: Move) {
           @drawer().touches(teller, listener) and has_to_tell(@drawer(), old @log, teller, rumor)
         })
     }
+  }
+
+  claim every fork: Utensil {
+    if fork.kind == :fork { has_right_newest(old @log, @log, fork) }
   }
 
   // The record of earlier moves is never rewritten.

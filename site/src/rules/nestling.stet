@@ -1,7 +1,7 @@
 // How nestled spoons pool their rumors.
 import ./cutlery { Rumor, Utensil }
 import ./drawer { Drawer }
-import ./whispers { Whisper, goes_on, knows }
+import ./whispers { Whisper, goes_on, knows, most_news, news_runs_out }
 
 part proofs/nestling
 
@@ -29,6 +29,7 @@ pub spec fn group_knows(drawer: Drawer, log: [Whisper], spoon: Utensil, rumor: R
 // The log is its own queue: each spoon that has heard a rumor hands it to the spoons that it
 // nestles with. So a rumor crosses a group one neighbor at a time, and the log has every step.
 pub fn pool(drawer: Drawer, before: [Whisper], move_number: Int) -> List<Whisper> {
+  claim terminates
   claim goes_on(drawer, before, result, move_number)
   claim every i in before.size..result.size {
     result[i].teller is some(teller) and drawer.nestles(teller, result[i].listener)
@@ -43,8 +44,11 @@ pub fn pool(drawer: Drawer, before: [Whisper], move_number: Int) -> List<Whisper
   while next < log.size {
     // Each whisper that has been dealt with has reached all of its listener's nestled neighbors.
     invariant every i in 0..next { is_handed_on(drawer, log, log[i]) }
+    invariant log.size <= before.size + most_news
+    decreases before.size + most_news - next
 
     hand_on(drawer, edit log, next, move_number)
+    proof news_runs_out(log, before.size)
     next += 1
   }
 

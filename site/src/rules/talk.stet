@@ -2,11 +2,12 @@
 import ./cutlery { Rumor, Utensil }
 import ./drawer { Drawer }
 import ./nestling { group_knows, pool }
-import ./whispers { Whisper, goes_on, knows, newest }
+import ./whispers { Whisper, goes_on, has_right_newest, is_news, knows, learns, newest }
 
 // Returns the log after one round of talk. First the nestled spoons pool their rumors, and then
 // everyone else listens to their neighbors.
 pub fn talk(drawer: Drawer, before: [Whisper], move_number: Int) -> List<Whisper> {
+  claim terminates
   claim goes_on(drawer, before, result, move_number)
 
   // Nobody forgets a rumor.
@@ -38,6 +39,10 @@ pub fn talk(drawer: Drawer, before: [Whisper], move_number: Int) -> List<Whisper
     }
   }
 
+  claim every fork: Utensil {
+    if fork.kind == :fork { has_right_newest(before, result, fork) }
+  }
+
   pooled = pool(drawer, before, move_number)
   heard = overheard(drawer, before, pooled, move_number)
   var log = copy pooled
@@ -60,7 +65,35 @@ pub fn talk(drawer: Drawer, before: [Whisper], move_number: Int) -> List<Whisper
         and has_to_tell(drawer, before, teller, rumor))
   }
 
+  prove every fork: Utensil {
+    if fork.kind == :fork { has_right_newest(before, log, fork) }
+  } by {
+    last_heard_is_newest(before, log, fork)
+  }
+
   log
+}
+
+proof fn last_heard_is_newest(before: [Whisper], after: [Whisper], fork: Utensil) {
+  require before.size <= after.size and every i in 0..before.size { after[i] == before[i] }
+  require every i in before.size..after.size { is_news(after, i) }
+  require every later in before.size..after.size {
+    every earlier in before.size..later {
+      if after[earlier].listener == fork and after[later].listener == fork {
+        comes_before(after[earlier], after[later])
+      }
+    }
+  }
+
+  claim has_right_newest(before, after, fork)
+
+  if after.find_last_where(whisper => whisper.listener == fork) is some(last)
+      and last >= before.size {
+    prove newest(after, fork) == after[last].rumor
+    prove learns(before, after, fork, after[last].rumor)
+  } else {
+    prove newest(after, fork) == newest(before, fork)
+  }
 }
 
 // A spoon tells all that its group knows, a fork its newest rumor, and a knife nothing.
@@ -86,8 +119,14 @@ fn overheard(
     if overhears(drawer, before, pooled, teller, listener, rumor) { knows(result, listener, rumor) }
   }
 
+  // They're in the order of the plan, and nobody is told a thing twice.
+  claim every later in 0..result.size {
+    every earlier in 0..later { comes_before(result[earlier], result[later]) }
+  }
+
   var heard = List<Whisper>()
   for rumors_done, rumor in Rumor.all {
+    invariant every whisper in heard { Int(whisper.rumor) < rumors_done }
     invariant every teller: Utensil, listener: Utensil, topic: Rumor {
       if Int(topic) < rumors_done and overhears(drawer, before, pooled, teller, listener, topic) {
         knows(heard, listener, topic)
@@ -95,6 +134,11 @@ fn overheard(
     }
 
     for listeners_done, listener in Utensil.all {
+      invariant every whisper in heard {
+        Int(whisper.rumor) < rumors_done
+          or (whisper.rumor == rumor and Int(whisper.listener) < listeners_done)
+      }
+
       invariant every teller: Utensil, other: Utensil, topic: Rumor {
         if (Int(topic) < rumors_done or (topic == rumor and Int(other) < listeners_done))
             and overhears(drawer, before, pooled, teller, other, topic) {
@@ -110,6 +154,10 @@ fn overheard(
   }
 
   heard
+}
+
+spec fn comes_before(a: Whisper, b: Whisper) -> Bool {
+  Int(a.rumor) < Int(b.rumor) or (a.rumor == b.rumor and Int(a.listener) < Int(b.listener))
 }
 
 fn overhears(
