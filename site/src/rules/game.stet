@@ -4,7 +4,9 @@ import ./drawer { Drawer, Move }
 import ./level { Fact, Level }
 import ./nestling { group_knows }
 import ./talk { has_to_tell, talk }
-import ./whispers { Whisper, has_right_newest, is_genuine, is_news, knows, newest }
+import ./whispers { Whisper, as_of, goes_on, has_right_newest, is_genuine, is_news, knows, newest }
+
+part proofs/game
 
 pub type Outcome = playing | won | leaked
 
@@ -30,7 +32,50 @@ pub type Game {
     }
   }
 
+  // A game is just what its moves make of its level, so nothing else can leave a mark on it.
+  claim identical(@drawers[0], @level.drawer) and as_of(@log, 0) == opening(@level)
+  claim every m in 0..@moves.size {
+    is_turn(
+      @level,
+      @drawers[m],
+      as_of(@log, m),
+      @moves[m],
+      m + 1,
+      @drawers[m + 1],
+      as_of(@log, m + 1),
+    )
+  }
+
+// Whether the game was still on, and the move's slide and talk led from one drawer and log to the
+// next.
+pub spec fn is_turn(
+  level: Level,
+  drawer: Drawer,
+  log: [Whisper],
+  move: Move,
+  move_number: Int,
+  next_drawer: Drawer,
+  next_log: [Whisper],
+) -> Bool {
+  outcome_of(level, log) == :playing
+    and drawer.can_slide(move)
+    and drawer.after(move) returns _
+    and identical(drawer.after(move), next_drawer)
+    and talk(next_drawer, log, move_number) returns _
+    and talk(next_drawer, log, move_number) == next_log
+}
+
+fn opening(level: Level) -> List<Whisper> {
+  level.known.map(fact => Whisper {
+    rumor: fact.rumor,
+    teller: none,
+    listener: fact.utensil,
+    move_number: 0,
+  })
+}
+
 pub fn Game.new(level: Level) -> Game {
+  claim identical(result.level, level)
   claim result.moves.is_empty() and identical(result.drawer(), level.drawer)
   claim every fact: Fact { result.holds(fact) == level.known.has(fact) }
 
@@ -39,19 +84,52 @@ pub fn Game.new(level: Level) -> Game {
     newest(result.log, fork) == level.known.last_where(fact => fact.utensil == fork)?.rumor
   }
 
-  log = level.known.map(fact => Whisper {
-    rumor: fact.rumor,
-    teller: none,
-    listener: fact.utensil,
-    move_number: 0,
-  })
-
-  Game { level, moves: [], drawers: [level.drawer], log }
+  Game { level, moves: [], drawers: [level.drawer], log: opening(level) }
 }
 
+// Whether `later` is the same game, with perhaps some more moves.
+pub spec fn leads_to(game: Game, later: Game) -> Bool {
+  identical(game.level, later.level) and begins_with(later.moves, game.moves)
+}
+
+pub spec fn begins_with(moves: [Move], first: [Move]) -> Bool {
+  first.size <= moves.size and every i in 0..first.size { moves[i] == first[i] }
+}
+
+// Any move that isn't allowed is skipped.
 pub fn Game.replay(level: Level, moves: [Move]) -> Game {
+  claim terminates
+  claim identical(result.level, level)
+
+  // Replaying the first moves of any game gives that game just as it stood then.
+  claim every whole: Game {
+    if identical(whole.level, level) and begins_with(whole.moves, moves) {
+      result.moves == moves
+        and identical(result.drawer(), whole.drawers[moves.size])
+        and result.log == as_of(whole.log, moves.size)
+    }
+  } by {
+    if leads_to(result, whole) { agree_at(result, whole, result.moves.size) }
+  }
+
   var game = Game(level)
-  for move in moves { game.play(move) }
+  for done, move in moves {
+    invariant identical(game.level, level)
+    invariant every whole: Game {
+      if identical(whole.level, level) and begins_with(whole.moves, moves) {
+        game.moves == moves[..done]
+      }
+    }
+
+    prove every whole: Game {
+      if identical(whole.level, level) and begins_with(whole.moves, moves) { game.allows(move) }
+    } by {
+      agree_at(game, whole, done)
+    }
+
+    game.play(move)
+  }
+
   game
 }
 
@@ -66,8 +144,12 @@ pub fn Game.outcome(self) -> Outcome {
     == ((every fact in @level.must_learn { @holds(fact) })
       and every fact in @level.must_never_hear { not @holds(fact) })
 
-  if @level.must_never_hear.any(fact => @holds(fact)) { return :leaked }
-  if @level.must_learn.all(fact => @holds(fact)) { :won } else { :playing }
+  outcome_of(@level, @log)
+}
+
+pub fn outcome_of(level: Level, log: [Whisper]) -> Outcome {
+  if level.must_never_hear.any(fact => knows(log, fact.utensil, fact.rumor)) { return :leaked }
+  if level.must_learn.all(fact => knows(log, fact.utensil, fact.rumor)) { :won } else { :playing }
 }
 
 pub fn Game.allows(self, move: Move) -> Bool {
@@ -127,6 +209,12 @@ pub fn Game.play(edit self, move: Move) {
   if not @allows(move) { return }
   at_rest = @drawer().after(move)
   @log = talk(at_rest, @log, @drawers.size)
+  prove as_of(@log, @drawers.size) == @log
+  prove as_of(old @log, @moves.size) == old @log
+  prove every m in 0..@drawers.size { as_of(@log, m) == as_of(old @log, m) } by {
+    later_talk_is_left_out(old @log, @log, m)
+  }
+
   @drawers.push(at_rest)
   @moves.push(move)
 }

@@ -13,6 +13,11 @@ pub fn knows(log: [Whisper], utensil: Utensil, rumor: Rumor) -> Bool {
   log.any(whisper => whisper.tells(utensil, rumor))
 }
 
+// The log as it stood when the talk of that move was over.
+pub fn as_of(log: [Whisper], move_number: Int) -> List<Whisper> {
+  log.filter(whisper => whisper.move_number <= move_number)
+}
+
 // The rumor that the utensil learned last.
 pub fn newest(log: [Whisper], utensil: Utensil) -> Rumor? {
   claim (result is none) == every whisper in log { whisper.listener != utensil }

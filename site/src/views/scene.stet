@@ -4,7 +4,7 @@ import ../rules/cutlery { Rumor, Utensil }
 import ../rules/drawer { Drawer, Spot }
 import ../rules/game { Game, Outcome }
 import ../rules/level { Fact, Level }
-import ../rules/whispers { Whisper, knows, newest }
+import ../rules/whispers { Whisper, as_of, knows, newest }
 import ./figure { Mood }
 import ./token { Standing }
 
@@ -35,7 +35,7 @@ pub fn Scene.at_rest(game: Game, move_number: Int) -> Scene {
     level: game.level,
     drawer: game.drawers[move_number],
     move_number,
-    log: game.log.filter(whisper => whisper.move_number <= move_number),
+    log: as_of(game.log, move_number),
     outcome: game.outcome(),
     chains: leaks(game),
   }
