@@ -1,15 +1,18 @@
 // How a rumor got to where it is.
 import ./game { Game }
 import ./level { Fact }
-import ./whispers { Whisper }
+import ./talk { is_by_the_rules }
+import ./whispers { Whisper, as_of }
 
 // Whether the rumor really went from one link's listener to the next: the same utensil passed it
-// on, no earlier than it heard it, while the two lay side by side.
+// on, no earlier than it heard it, while the two lay side by side, and as the rules allowed then.
+// So a fork is blamed only for its newest rumor, and never for telling a nestled spoon.
 pub spec fn follows(game: Game, link: Whisper, next: Whisper) -> Bool {
   next.teller == link.listener
     and link.move_number <= next.move_number
     and link.listener.kind != :knife
     and game.drawers[next.move_number].touches(link.listener, next.listener)
+    and is_by_the_rules(game.drawers[next.move_number], as_of(game.log, next.move_number - 1), next)
 }
 
 // Whether these whispers, all from the game's log, lead unbroken from someone who knew the rumor at
@@ -27,6 +30,13 @@ pub spec fn carried(game: Game, chain: [Whisper], fact: Fact) -> Bool {
 pub fn chain_to(game: Game, fact: Fact) -> List<Whisper> {
   claim terminates
   claim if game.holds(fact) { carried(game, result, fact) } else { result.is_empty() }
+
+  // The record holds no other chain that might have been the real one.
+  claim every other: List<Whisper> {
+    if carried(game, other, fact) { other == result }
+  } by {
+    only_one_chain(game, other, result, fact)
+  }
 
   at = game.log.find_where(whisper => whisper.tells(fact.utensil, fact.rumor)) else return []
   chain_ending_at(game, at)
@@ -48,8 +58,26 @@ fn chain_ending_at(game: Game, at: Int) -> List<Whisper> {
   chain_ending_at(game, source) + [link]
 }
 
+proof fn only_one_chain(game: Game, a: [Whisper], b: [Whisper], fact: Fact) {
+  claim if carried(game, a, fact) and carried(game, b, fact) { a == b }
+  decreases a.size
+
+  if carried(game, a, fact) and carried(game, b, fact) {
+    prove a[a.size - 1] == b[b.size - 1]
+    prove (a.size > 1) == (b.size > 1)
+    if a.size > 1 {
+      source = Fact { ..fact, utensil: a[a.size - 2].listener }
+      prove carried(game, a[..a.size - 1], source)
+      prove carried(game, b[..b.size - 1], source)
+      only_one_chain(game, a[..a.size - 1], b[..b.size - 1], source)
+    }
+  }
+}
+
 // A chain for each secret that has got out.
 pub fn leaks(game: Game) -> List<List<Whisper>> {
+  claim terminates
+
   // No leak goes unnamed, and nobody is blamed in a game that has none.
   claim every fact in game.level.must_never_hear {
     game.holds(fact) == any chain in result { carried(game, chain, fact) }

@@ -31,3 +31,14 @@ test "each secret that leaks has its own chain" {
   expect leaks(Game.replay(level, [column(1, 1)])).map(chain => named(chain))
     == ["ada@0 pip@1", "bea@0 pip@1"]
 }
+
+test "a fork isn't blamed for a rumor that's no longer its newest" {
+  level =
+    level_of(["fern . fitz", ". pip ."], "fern party cake, fitz party", "dot party", "pip party")
+  expect leaks(Game.replay(level, [column(1, 1)])).map(chain => named(chain)) == ["fitz@0 pip@1"]
+}
+
+test "a fork isn't blamed for what a nestled spoon heard" {
+  level = level_of(["fern . gus", ". pip ."], "fern party, gus party", "dot party", "pip party")
+  expect leaks(Game.replay(level, [column(1, 1)])).map(chain => named(chain)) == ["gus@0 pip@1"]
+}

@@ -3,7 +3,7 @@ import ./cutlery { Rumor, Utensil }
 import ./drawer { Drawer, Move }
 import ./level { Fact, Level }
 import ./nestling { group_knows }
-import ./talk { has_to_tell, talk }
+import ./talk { has_to_tell, is_by_the_rules, talk }
 import ./whispers { Whisper, as_of, goes_on, has_right_newest, is_genuine, is_news, knows, newest }
 
 part proofs/game
@@ -29,6 +29,13 @@ pub type Game {
       @level.known.has(Fact { utensil: @log[i].listener, rumor: @log[i].rumor })
     } else {
       is_genuine(@drawers[@log[i].move_number], @log, i) and is_news(@log, i)
+    }
+  }
+
+  claim every whisper in @log { (whisper.teller is none) == (whisper.move_number == 0) }
+  claim every whisper in @log {
+    if whisper.move_number > 0 {
+      is_by_the_rules(@drawers[whisper.move_number], as_of(@log, whisper.move_number - 1), whisper)
     }
   }
 

@@ -39,6 +39,8 @@ pub fn talk(drawer: Drawer, before: [Whisper], move_number: Int) -> List<Whisper
     }
   }
 
+  claim every i in before.size..result.size { is_by_the_rules(drawer, before, result[i]) }
+
   claim every fork: Utensil {
     if fork.kind == :fork { has_right_newest(before, result, fork) }
   }
@@ -100,6 +102,17 @@ proof fn last_heard_is_newest(before: [Whisper], after: [Whisper], fork: Utensil
 pub spec fn has_to_tell(drawer: Drawer, before: [Whisper], teller: Utensil, rumor: Rumor) -> Bool {
   (teller.kind == :spoon and group_knows(drawer, before, teller, rumor))
     or (teller.kind == :fork and newest(before, teller) == rumor)
+}
+
+// Whether the rules let this be said, in this drawer, on a move that began with this log: the
+// teller lay beside the listener and had it to tell, it was news, and a nestled spoon heard it from
+// a spoon.
+pub spec fn is_by_the_rules(drawer: Drawer, before: [Whisper], whisper: Whisper) -> Bool {
+  whisper.teller is some(teller)
+    and drawer.touches(teller, whisper.listener)
+    and has_to_tell(drawer, before, teller, whisper.rumor)
+    and not knows(before, whisper.listener, whisper.rumor)
+    and (teller.kind == :spoon or not drawer.is_nestled(whisper.listener))
 }
 
 // What's heard by those who aren't nestled. Nestled spoons have ears only for each other.
