@@ -1,15 +1,21 @@
 // A game boiled down to bits, so that the solver can try a million moves. It keeps no record of who
-// told whom. Its tests hold it to the real rules, which are the only ones that a player meets.
+// told whom. It's proved to go just as the real rules do, which are the only ones that a player
+// meets.
 import ./cutlery { Kind, Rumor, Utensil }
-import ./drawer { Drawer, Move, Spot }
-import ./game { Game, Outcome }
-import ./level { Fact }
-import ./whispers { knows, newest }
+import ./drawer { Drawer, Length, Move, Spot, are_alike }
+import ./game { Game, Outcome, outcome_of }
+import ./level { Fact, Level }
+import ./whispers { Whisper, as_of, knows, newest }
+
+part proofs/sketch_layout
 
 // A set of rumors, with a bit for each.
-type Rumors = u8
+type Rumors = u8 where it < 1 << Rumor.all.size
+
+spec fn has(rumors: Rumors, rumor: Rumor) -> Bool { rumors & (u8(1) << Int(rumor)) != 0 }
 
 data Cell {
+  who: ProofOnly<Utensil?> = proof_only(none),
   kind: Kind? = none,
   known: Rumors = 0,
   newest: Rumors = 0,
@@ -18,13 +24,49 @@ data Cell {
 }
 
 // The cells are in reading order.
-pub type Sketch { rows: Int, columns: Int, cells: List<Cell> }
+pub type Sketch { rows: Length, columns: Length, cells: List<Cell> }
+
+// Whether the cell says just what the level and the log do about whoever lies in it.
+spec fn describes(cell: Cell, level: Level, log: [Whisper]) -> Bool {
+  utensil = cell.who
+    else return cell.kind is none
+      and cell.known == 0
+      and cell.newest == 0
+      and cell.needed == 0
+      and cell.forbidden == 0
+  cell.kind == utensil.kind and every rumor: Rumor {
+    has(cell.known, rumor) == knows(log, utensil, rumor)
+      and has(cell.newest, rumor) == (utensil.kind == :fork and newest(log, utensil) == rumor)
+      and has(cell.needed, rumor) == level.must_learn.has(Fact { utensil, rumor })
+      and has(cell.forbidden, rumor) == level.must_never_hear.has(Fact { utensil, rumor })
+  }
+}
+
+// Whether the sketch is a true picture of this moment in a game.
+pub spec fn depicts(sketch: Sketch, level: Level, drawer: Drawer, log: [Whisper]) -> Bool {
+  sketch.rows == drawer.rows
+    and sketch.columns == drawer.columns
+    and is_laid_out(sketch.cells, drawer)
+    and every cell in sketch.cells { describes(cell, level, log) }
+}
 
 pub fn Sketch.of(game: Game) -> Sketch {
+  claim terminates
+  claim depicts(result, game.level, game.drawer(), game.log)
+
   drawer = game.drawer()
   var cells = List.filled(drawer.rows * drawer.columns, Cell {})
   for utensil, spot in drawer.spots {
+    invariant cells.size == drawer.rows * drawer.columns
+    invariant every cell in cells { describes(cell, game.level, game.log) }
+    invariant every at, cell in cells { is_in_place(drawer, cell, at) }
+    invariant every other, there in drawer.spots {
+      _rest.has(other) or cells[index_of(drawer.rows, drawer.columns, there)].who == other
+    }
+
+    prove index_of(drawer.rows, drawer.columns, spot) == spot.row * drawer.columns + spot.column
     cells[spot.row * drawer.columns + spot.column] = Cell {
+      who: proof_only(utensil),
       kind: utensil.kind,
       known: rumors_where(rumor => knows(game.log, utensil, rumor)),
       newest: rumors_where(rumor => utensil.kind == :fork and newest(game.log, utensil) == rumor),
@@ -37,20 +79,62 @@ pub fn Sketch.of(game: Game) -> Sketch {
 }
 
 fn rumors_where(is_in: fn(Rumor) -> Bool) -> Rumors {
+  claim every rumor: Rumor { has(result, rumor) == is_in(rumor) }
+
   var rumors: Rumors = 0
-  for rumor in Rumor.all {
+  for done, rumor in Rumor.all {
+    invariant every other: Rumor { has(rumors, other) == (Int(other) < done and is_in(other)) }
+
     if is_in(rumor) { rumors |= u8(1) << Int(rumor) }
   }
 
   rumors
 }
 
+// Whether those who aren't in the drawer, and so aren't in a sketch, have all been told what they
+// must learn, and nothing that they mustn't.
+pub spec fn is_up_to_drawer(level: Level, drawer: Drawer, log: [Whisper]) -> Bool {
+  (every fact in level.must_learn {
+    drawer.spots.has(fact.utensil) or knows(log, fact.utensil, fact.rumor)
+  })
+    and every fact in level.must_never_hear {
+      drawer.spots.has(fact.utensil) or not knows(log, fact.utensil, fact.rumor)
+    }
+}
+
 pub fn Sketch.outcome(self) -> Outcome {
+  claim every level: Level, drawer: Drawer, log: List<Whisper> {
+    if depicts(self, level, drawer, log) and is_up_to_drawer(level, drawer, log) {
+      result == outcome_of(level, log)
+    }
+  } by {
+    same_outcome(self, level, drawer, log)
+  }
+
   if @cells.any(cell => (cell.known & cell.forbidden) != 0) { return :leaked }
   if @cells.all(cell => (cell.needed & ~cell.known) == 0) { :won } else { :playing }
 }
 
 pub fn Sketch.after(self, move: Move) -> Sketch {
+  var next = @slid(move)
+  next.talk()
+  next
+}
+
+fn Sketch.slid(self, move: Move) -> Sketch {
+  claim terminates
+  claim every level: Level, drawer: Drawer, log: List<Whisper>, next_drawer: Drawer {
+    if depicts(self, level, drawer, log)
+        and drawer.can_slide(move)
+        and slides_to(drawer, move, next_drawer) {
+      depicts(result, level, next_drawer, log)
+    }
+  } by {
+    slide_is_depicted(self, result, move, level, drawer, next_drawer, log)
+  }
+
+  spec fits = @cells.size == @rows * @columns
+    and 0 <= move.line.index < if move.line.axis == :row { @rows } else { @columns }
   var next = copy self
   (first, stride, length) = match move.line.axis {
     :row => (move.line.index * @columns, 1, @columns)
@@ -58,11 +142,34 @@ pub fn Sketch.after(self, move: Move) -> Sketch {
   }
 
   for place in 0..length {
+    invariant next.rows == @rows and next.columns == @columns and next.cells.size == @cells.size
+    invariant if fits { is_slid_up_to(self, next.cells, move, place) }
+
+    prove if fits {
+      is_slid_up_to(
+        self,
+        next.cells.with_item_at(
+          first + stride * (place + move.distance).floor_mod(length),
+          @cells[first + stride * place],
+        ),
+        move,
+        place + 1,
+      )
+    } by {
+      slide_one_more(
+        self,
+        next.cells,
+        move,
+        place,
+        first + stride * place,
+        first + stride * (place + move.distance).floor_mod(length),
+      )
+    }
+
     next.cells[first + stride * (place + move.distance).floor_mod(length)] =
       @cells[first + stride * place]
   }
 
-  next.talk()
   next
 }
 
