@@ -3,11 +3,14 @@
 // meets.
 import ./cutlery { Kind, Rumor, Utensil }
 import ./drawer { Drawer, Length, Move, Spot, are_alike }
-import ./game { Game, Outcome, outcome_of }
+import ./game { Game, Outcome, is_turn, outcome_of }
 import ./level { Fact, Level }
-import ./whispers { Whisper, as_of, knows, newest }
+import ./nestling { Steps, group_knows, is_within, shares_group }
+import ./talk { has_to_tell }
+import ./whispers { Whisper, as_of, has_right_newest, knows, learns, newest }
 
 part proofs/sketch_layout
+part proofs/sketch_talk
 
 // A set of rumors, with a bit for each.
 type Rumors = u8 where it < 1 << Rumor.all.size
@@ -48,6 +51,12 @@ pub spec fn depicts(sketch: Sketch, level: Level, drawer: Drawer, log: [Whisper]
     and sketch.columns == drawer.columns
     and is_laid_out(sketch.cells, drawer)
     and every cell in sketch.cells { describes(cell, level, log) }
+}
+
+// Whether it's a true picture of the game after that many moves.
+pub spec fn depicts_game(sketch: Sketch, game: Game, move_count: Int) -> Bool {
+  0 <= move_count <= game.moves.size
+    and depicts(sketch, game.level, game.drawers[move_count], as_of(game.log, move_count))
 }
 
 pub fn Sketch.of(game: Game) -> Sketch {
@@ -116,6 +125,19 @@ pub fn Sketch.outcome(self) -> Outcome {
 }
 
 pub fn Sketch.after(self, move: Move) -> Sketch {
+  claim terminates
+
+  // It goes just as a real game does on that move, by either way round.
+  claim every game: Game, m: Int {
+    if 0 <= m < game.moves.size
+        and depicts_game(self, game, m)
+        and are_alike(game.drawers[m], move, game.moves[m]) {
+      depicts_game(result, game, m + 1)
+    }
+  } by {
+    turn_is_slide_and_round(game, m, move)
+  }
+
   var next = @slid(move)
   next.talk()
   next
@@ -174,29 +196,93 @@ fn Sketch.slid(self, move: Move) -> Sketch {
 }
 
 fn Sketch.talk(edit self) {
-  pairs = @touching_pairs()
-  nestled = @pool(pairs)
-  var heard = List.filled(@cells.size, u8(0))
-  for (a, b) in pairs {
-    heard[a] |= @cells[b].tells()
-    heard[b] |= @cells[a].tells()
+  claim terminates
+  claim every level: Level, drawer: Drawer, before: List<Whisper>, after: List<Whisper> {
+    if depicts(old self, level, drawer, before) and is_round(drawer, before, after) {
+      depicts(self, level, drawer, after)
+    }
   }
 
+  pairs = @touching_pairs()
+  nestled = @pool(pairs)
+  heard = @overheard(pairs)
+  spec pooled = @cells
   for at, edit cell in @cells {
-    news = heard[at] & ~cell.known
-    if news == 0 or nestled[at] { continue }
-    cell.known |= news
-    if cell.kind == :fork { cell.newest = u8(128) >> news.leading_zeros() }
+    invariant @cells.size == pooled.size
+    invariant every i in at..pooled.size { identical(@cells[i], pooled[i]) }
+    invariant every i in 0..at {
+      has_listened(pooled[i], @cells[i], if nestled[i] { 0 } else { heard[i] })
+    }
+
+    if not nestled[at] { cell.listen(heard[at]) }
   }
+
+  prove every level: Level, drawer: Drawer, before: List<Whisper>, after: List<Whisper> {
+    if depicts(old self, level, drawer, before) and is_round(drawer, before, after) {
+      depicts(self, level, drawer, after)
+    }
+  } by {
+    pairs_touch(old @cells, pairs, drawer, level, before)
+    pool_is_union(old @cells, pooled, pairs, drawer, level, before)
+    round_is_depicted(
+      old @cells,
+      pooled,
+      @cells,
+      pairs,
+      nestled,
+      heard,
+      drawer,
+      level,
+      before,
+      after,
+    )
+  }
+}
+
+// All that each cell's neighbors have to tell.
+fn Sketch.overheard(self, pairs: [(Int, Int)]) -> List<Rumors> {
+  proved require are_within(pairs, @cells.size)
+  claim is_overheard(@cells, pairs, pairs.size, result)
+
+  var heard = List.filled(@cells.size, Rumors(0))
+  for done, (a, b) in pairs {
+    invariant is_overheard(@cells, pairs, done, heard)
+
+    heard[a] = joined(heard[a], @cells[b].tells())
+    heard[b] = joined(heard[b], @cells[a].tells())
+  }
+
+  heard
+}
+
+fn joined(a: Rumors, b: Rumors) -> Rumors {
+  claim every rumor: Rumor { has(result, rumor) == (has(a, rumor) or has(b, rumor)) }
+
+  a | b
 }
 
 fn Cell.tells(self) -> Rumors {
   if @kind == :spoon { @known } else { @newest }
 }
 
+fn Cell.listen(edit self, heard: Rumors) {
+  claim has_listened(old self, self, heard)
+
+  news = heard & ~@known
+  if news == 0 { return }
+  @known |= news
+  if @kind == :fork { @newest = u8(128) >> news.leading_zeros() }
+}
+
 fn Sketch.touching_pairs(self) -> List<(Int, Int)> {
+  claim are_within(result, @cells.size)
+  claim lists_neighbors(@cells, @columns, result, @cells.size)
+
   var pairs = List<(Int, Int)>()
   for at, cell in @cells {
+    invariant are_within(pairs, @cells.size)
+    invariant lists_neighbors(@cells, @columns, pairs, at)
+
     if cell.kind is none { continue }
     if at % @columns > 0 and @cells[at - 1].kind is not none { pairs.push((at - 1, at)) }
     if at >= @columns and @cells[at - @columns].kind is not none { pairs.push((at - @columns, at)) }
@@ -207,15 +293,51 @@ fn Sketch.touching_pairs(self) -> List<(Int, Int)> {
 
 // Returns which cells are nestled.
 fn Sketch.pool(edit self, pairs: [(Int, Int)]) -> List<Bool> {
+  proved require are_within(pairs, @cells.size)
+  claim terminates
+  claim @rows == old @rows and @columns == old @columns
+  claim only_learns(old @cells, @cells) and adds_nothing_needless(old @cells, @cells, pairs)
+  claim are_level(@cells, pairs, pairs.size)
+  claim result.size == @cells.size
+  claim every at in 0..result.size { result[at] == is_in_nest(old @cells, pairs, pairs.size, at) }
+
   var nestled = List.filled(@cells.size, false), is_settled = false
   while not is_settled {
+    invariant @rows == old @rows and @columns == old @columns and nestled.size == @cells.size
+    invariant only_learns(old @cells, @cells) and adds_nothing_needless(old @cells, @cells, pairs)
+    invariant every at in 0..nestled.size {
+      if nestled[at] { is_in_nest(old @cells, pairs, pairs.size, at) }
+    }
+
+    invariant if is_settled {
+      are_level(@cells, pairs, pairs.size) and every at in 0..nestled.size {
+        if is_in_nest(old @cells, pairs, pairs.size, at) { nestled[at] }
+      }
+    }
+
+    decreases room_to_learn(@cells) + Int(not is_settled)
+
     is_settled = true
-    for (a, b) in pairs {
+    spec room = room_to_learn(@cells)
+    for done, (a, b) in pairs {
+      invariant @rows == old @rows and @columns == old @columns and nestled.size == @cells.size
+      invariant only_learns(old @cells, @cells) and adds_nothing_needless(old @cells, @cells, pairs)
+      invariant every at in 0..nestled.size {
+        if nestled[at] { is_in_nest(old @cells, pairs, pairs.size, at) }
+      }
+
+      invariant every at in 0..nestled.size {
+        if is_in_nest(old @cells, pairs, done, at) { nestled[at] }
+      }
+
+      invariant if is_settled { are_level(@cells, pairs, done) }
+      invariant room_to_learn(@cells) + Int(not is_settled) <= room
+
       if @cells[a].kind != :spoon or @cells[b].kind != :spoon { continue }
       nestled[a] = true
       nestled[b] = true
       if @cells[a].known == @cells[b].known { continue }
-      @cells[a].known |= @cells[b].known
+      @cells[a].known = joined(@cells[a].known, @cells[b].known)
       @cells[b].known = @cells[a].known
       is_settled = false
     }

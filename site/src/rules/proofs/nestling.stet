@@ -50,7 +50,7 @@ proof fn one_step_further(drawer: Drawer, from: Utensil, via: Utensil, to: Utens
   }
 }
 
-proof fn shares_group(
+pub proof fn shares_group(
   drawer: Drawer,
   log: [Whisper],
   teller: Utensil,
