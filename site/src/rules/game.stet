@@ -18,6 +18,13 @@ pub type Game {
   pub readonly log: List<Whisper>,
 }
   claim @drawers.size == @moves.size + 1
+  claim every drawer in @drawers {
+    drawer.rows == @level.drawer.rows
+      and drawer.columns == @level.drawer.columns
+      and every utensil: Utensil {
+        drawer.spots.has(utensil) == @level.drawer.spots.has(utensil)
+      }
+  }
 
   // The log is in order of time, and holds nothing that didn't happen.
   claim every i in 0..@log.size { 0 <= @log[i].move_number < @drawers.size }
