@@ -2,38 +2,67 @@
 import random
 import time
 import ../rules/cutlery { Kind, Rumor, Utensil }
-import ../rules/drawer { Drawer, Spot }
+import ../rules/drawer { Drawer, Spot, column, row }
 import ../rules/game { Game }
 import ../rules/level { Fact, Level, facts }
-import ../rules/solver { shortest_win }
+import ../rules/solver { check_count, has_true_count }
 
 const side = 4
 const move_count = 4
 
-// Plays a few moves in a random drawer, and asks for what they achieved. So there's always a way
-// to win, and the level is kept only if the solver finds no shorter one.
-pub fn level_for(day: time.Date) -> Level {
-  var rng = random.new(day.year * 10_000 + day.month * 100 + day.day)
-  loop {
-    game = wander(edit rng) else continue
-    learned = game.log
-      .filter(whisper => whisper.teller is not none)
-      .map(whisper => Fact { utensil: whisper.listener, rumor: whisper.rumor })
-    level = Level { ..game.level, must_learn: learned, solution: game.moves }
+// About one try in 30 is kept, and no day out of 1,500 took more than 218.
+const most_tries = 2000
 
-    if not has_shortcut(level) { return pared_down(level) }
-  }
+// For a day on which every try fails. The others take their title, tip and secrets from it.
+const spare = Level {
+  title: "The Junk Drawer",
+  tip: "It’s shaken up every midnight, and everyone gets the same jumble.",
+  drawer: Drawer.from_plan([
+    ".    bea  .    kit ",
+    "gus  .    .    pip ",
+    ".    .    ada  .   ",
+    "edie fern .    knox",
+  ]),
+  known: facts("ada party, gus cake, bea gift"),
+  must_learn: facts("kit party, bea cake, edie cake, knox party gift, fern gift"),
+  must_never_hear: facts("pip party cake gift"),
+  solution: [column(3, 2), row(3, 1), column(1, 1), column(2, -1)],
 }
 
-fn has_shortcut(level: Level) -> Bool { shortest_win(Game(level), move_count - 1) is not none }
+// Bests are saved by date, so a change here mustn't deal an old day afresh. The tests pin them.
+pub fn level_for(day: time.Date, tries: Int = most_tries) -> Level {
+  claim terminates
+  claim result.solution.size == move_count and has_true_count(result)
+
+  var rng = random.new(day.year * 10_000 + day.month * 100 + day.day)
+  for _ in 0..tries {
+    level = propose(edit rng) else continue
+    if level.solution.size == move_count and check_count(level) { return pared_down(level) }
+  }
+
+  if not check_count(spare) { panic("the spare drawer's count is wrong") }
+  spare
+}
+
+// Plays a few moves in a random drawer, and asks for what they achieved.
+fn propose(edit rng: random.Rng) -> Level? {
+  game = try wander(edit rng)
+  learned = game.log
+    .filter(whisper => whisper.teller is not none)
+    .map(whisper => Fact { utensil: whisper.listener, rumor: whisper.rumor })
+  Level { ..game.level, must_learn: learned, solution: game.moves }
+}
 
 // Drops every goal that the puzzle is just as long without, so that the plan is short enough to
 // read.
 fn pared_down(full: Level) -> Level {
+  proved require has_true_count(full)
+  claim has_true_count(result) and result.solution == full.solution
+
   var level = copy full
   for goal in full.must_learn {
     leaner = Level { ..level, must_learn: level.must_learn.filter(other => other != goal) }
-    if not has_shortcut(leaner) { level = leaner }
+    if check_count(leaner) { level = leaner }
   }
 
   level
@@ -55,16 +84,8 @@ fn deal(edit rng: random.Rng) -> Level? {
     if i < known.size { free.retain(other => not spot.is_beside(other)) }
   }
 
-  Level {
-    title: "The Junk Drawer",
-    tip: "It’s shaken up every midnight, and everyone gets the same jumble.",
-    drawer,
-    known,
-    // Nobody has the fib, so this keeps the game going until the real goals are set.
-    must_learn: facts("pip fib"),
-    must_never_hear: facts("pip party cake gift"),
-    solution: [],
-  }
+  // Nobody has the fib, so this keeps the game going until the real goals are set.
+  Level { ..spare, drawer, known, must_learn: facts("pip fib"), solution: [] }
 }
 
 fn some_of(kind: Kind, count: Size, edit rng: random.Rng) -> List<Utensil> {

@@ -1,3 +1,4 @@
+import ../rules/solver { shortest_win }
 import ./helpers { fingerprint, puzzle_of }
 
 fn new_year_plus(days: Int) -> time.Date {
@@ -17,6 +18,14 @@ test "a day always has the same level, and the next day has another" {
   expect level_for(new_year_plus(7)) == level_for(new_year_plus(7))
   expect level_for(new_year_plus(7)) != level_for(new_year_plus(8))
 }
+
+test "a day on which every try fails gets the spare drawer" {
+  level = level_for(new_year_plus(7), tries: 1)
+  expect level == spare and Game.replay(level, level.solution).outcome() == :won
+  expect not has_shortcut(level)
+}
+
+fn has_shortcut(level: Level) -> Bool { shortest_win(Game(level), 3) is not none }
 
 test "no goal of a day's level could be left out" {
   level = level_for(new_year_plus(each(0..14)))
