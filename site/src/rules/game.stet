@@ -98,7 +98,7 @@ pub fn Game.new(level: Level) -> Game {
     newest(result.log, fork) == level.known.last_where(fact => fact.utensil == fork)?.rumor
   }
 
-  Game { level, moves: [], drawers: [level.drawer], log: opening(level) }
+  Game { level: copy level, moves: [], drawers: [copy level.drawer], log: opening(level) }
 }
 
 // Whether `later` is the same game, with perhaps some more moves.
@@ -108,6 +108,21 @@ pub spec fn leads_to(game: Game, later: Game) -> Bool {
 
 pub spec fn begins_with(moves: [Move], first: [Move]) -> Bool {
   first.size <= moves.size and every i in 0..first.size { moves[i] == first[i] }
+}
+
+// So a game holds no trace of any move but its own, however it was come to.
+pub proof fn same_moves_same_game(a: Game, b: Game) {
+  claim if identical(a.level, b.level) and a.moves == b.moves { identical(a, b) }
+
+  if identical(a.level, b.level) and a.moves == b.moves {
+    prove every m in 0..a.drawers.size { identical(a.drawers[m], b.drawers[m]) } by {
+      agree_at(a, b, m)
+    }
+
+    agree_at(a, b, a.moves.size)
+    prove as_of(a.log, a.moves.size) == a.log
+    prove as_of(b.log, b.moves.size) == b.log
+  }
 }
 
 // Any move that isn't allowed is skipped.

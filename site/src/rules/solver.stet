@@ -60,9 +60,13 @@ pub fn shortest_win(game: Game, limit: Int) -> List<Move>? {
 
 // Whether the level's solution wins, and it can't be done in fewer moves.
 pub spec fn has_true_count(level: Level) -> Bool {
-  (any game: Game { identical(game.level, level) and game.moves == level.solution and game.outcome() == :won })
+  (any game: Game {
+    identical(game.level, level) and game.moves == level.solution and game.outcome() == :won
+  })
     and every game: Game {
-      if identical(game.level, level) and game.outcome() == :won { game.moves.size >= level.solution.size }
+      if identical(game.level, level) and game.outcome() == :won {
+        game.moves.size >= level.solution.size
+      }
     }
 }
 
@@ -71,7 +75,9 @@ pub fn check_count(level: Level) -> Bool {
   claim if result { has_true_count(level) }
 
   solved = Game.replay(level, level.solution)
-  solved.outcome() == :won and solved.moves == level.solution and shortest_win(Game(level), level.solution.size - 1) is none
+  solved.outcome() == :won
+    and solved.moves == level.solution
+    and shortest_win(Game(level), level.solution.size - 1) is none
 }
 
 // Whether the plan has news for someone who isn't in the drawer, which a sketch would overlook.

@@ -1,20 +1,18 @@
-// One sitting at a level. Only the moves are kept, and the game is replayed from them, so Undo
-// can't leave a rumor behind.
-import extra/undo
+// One sitting at a level, and how its changes are shown.
 import ../rules/drawer { Move }
-import ../rules/game { Game }
 import ../rules/hint { Hint, hint_for }
 import ../rules/level { Level }
+import ../rules/sitting { Sitting }
 import ../rules/whispers { Whisper }
 import ../views/scene { Scene }
 import ./playback { playback }
 import ./gliding { slip }
 
 pub helper session(level: Level, motion: slip, on.win: Int) {
-  var moves: List<Move> = []
-  var history = undo.History<List<Move>>.new()
+  var sitting = Sitting(level)
 
-  pub live game = Game.replay(level, @moves)
+  pub live game = @sitting.game
+  live moves = @game.moves
   live talk = playback(@game)
 
   // A link of a leak's chain, whose move is shown in place of the latest.
@@ -28,32 +26,31 @@ pub helper session(level: Level, motion: slip, on.win: Int) {
     Scene.talking(@game, @talk.heard, @talk.in_flight)
   }
 
-  pub live can_undo = @history.can_undo()
-  pub live can_redo = @history.can_redo()
+  pub live can_undo = @sitting.can_undo()
+  pub live can_redo = @sitting.can_redo()
 
   pub fn play(move: Move) {
     if @game.drawer().is_full_turn(move) { return motion.absorb(move) }
     if not @game.allows(move) { return motion.let_go() }
     before = copy @moves
-    @history.change(edit @moves, it => it.push(move))
+    @sitting.play(move)
     show_change(before)
     if @game.outcome() == :won { on.win(@moves.size) }
   }
 
   pub fn step_back() {
     before = copy @moves
-    if @history.undo(edit @moves) { show_change(before) }
+    if @sitting.step_back() { show_change(before) }
   }
 
   pub fn step_forward() {
     before = copy @moves
-    if @history.redo(edit @moves) { show_change(before) }
+    if @sitting.step_forward() { show_change(before) }
   }
 
-  // Starting over is a step like any other, so Undo takes it back.
   pub fn start_over() {
     before = copy @moves
-    @history.change(edit @moves, it => it.clear())
+    @sitting.start_over()
     show_change(before)
   }
 

@@ -1,0 +1,100 @@
+// A game with Undo, Redo and Restart. The history holds only moves, and the game is replayed from
+// them, so Undo can't leave a rumor behind.
+import extra/undo
+import ./drawer { Move }
+import ./game { Game, same_moves_same_game }
+import ./level { Level }
+
+pub type Sitting { pub readonly game: Game, history: undo.History<List<Move>> }
+  claim @history.max_steps >= 1
+
+pub fn Sitting.new(level: Level) -> Sitting {
+  claim identical(result.game, Game(level)) and not result.can_undo() and not result.can_redo()
+
+  Sitting { game: Game(level), history: undo.History<List<Move>>.new() }
+}
+
+pub fn Sitting.can_undo(self) -> Bool { @history.can_undo() }
+
+pub fn Sitting.can_redo(self) -> Bool { @history.can_redo() }
+
+pub fn Sitting.play(edit self, move: Move) {
+  claim identical(@game.level, old @game.level)
+  claim if old @game.allows(move) {
+    @game.moves == old @game.moves + [move] and not @can_redo()
+  } else {
+    identical(self, old self)
+  }
+
+  if not @game.allows(move) { return }
+  @history.record(@game.moves)
+  @game.play(move)
+}
+
+// Starting over is a step like any other, so Undo takes it back.
+pub fn Sitting.start_over(edit self) {
+  claim identical(@game.level, old @game.level) and @game.moves.is_empty()
+  claim if old @game.moves.is_empty() { identical(self, old self) }
+
+  if @game.moves.is_empty() { return }
+  @history.record(@game.moves)
+  @game = Game(@game.level)
+}
+
+// Returns false if there's nothing to undo.
+pub fn Sitting.step_back(edit self) -> Bool {
+  claim identical(@game.level, old @game.level)
+  claim result == old @can_undo() and (result or identical(@game, old @game))
+
+  var moves = copy @game.moves
+  if not @history.undo(edit moves) { return false }
+  @game = Game.replay(@game.level, moves)
+  true
+}
+
+// Returns false if there's nothing to redo.
+pub fn Sitting.step_forward(edit self) -> Bool {
+  claim identical(@game.level, old @game.level)
+  claim result == old @can_redo() and (result or identical(@game, old @game))
+
+  var moves = copy @game.moves
+  if not @history.redo(edit moves) { return false }
+  @game = Game.replay(@game.level, moves)
+  true
+}
+
+// The rules below are about several calls, so each makes them on a copy. The page calls none of
+// them.
+
+pub fn undo_takes_back_a_move(before: Sitting, move: Move) -> ProofOnly<Bool> {
+  require before.game.allows(move)
+  claim result
+
+  var sitting = copy before
+  sitting.play(move)
+  did_undo = sitting.step_back()
+  proof same_moves_same_game(sitting.game, before.game)
+  proof_only(did_undo and identical(sitting.game, before.game))
+}
+
+pub fn undo_takes_back_a_restart(before: Sitting) -> ProofOnly<Bool> {
+  require not before.game.moves.is_empty()
+  claim result
+
+  var sitting = copy before
+  sitting.start_over()
+  did_undo = sitting.step_back()
+  proof same_moves_same_game(sitting.game, before.game)
+  proof_only(did_undo and identical(sitting.game, before.game))
+}
+
+pub fn redo_takes_back_an_undo(before: Sitting) -> ProofOnly<Bool> {
+  require before.can_undo()
+  claim result
+
+  var sitting = copy before
+  _ = sitting.step_back()
+  did_redo = sitting.step_forward()
+  proof same_moves_same_game(sitting.game, before.game)
+  proof_only(did_redo and identical(sitting.game, before.game))
+}

@@ -1,0 +1,46 @@
+import ./drawer { column, row }
+import ./helpers { level_of }
+
+// Few enough slides that games are often won, lost and refused. `round` is a full turn.
+type Step = right | left | down | round | undo | redo | restart
+type Steps = List<Step> where it.size <= 40
+
+table slide_of(step: Step) -> Move? {
+  :right => row(0, 1)
+  :left  => row(1, -1)
+  :down  => column(0, 1)
+  :round => row(0, 4)
+  else   => none
+}
+
+test "any mix of slides, Undo, Redo and Restart leaves the game that a list of whole games has" (
+  steps: Steps,
+) {
+  level =
+    level_of(["ada . . .", ". . fern .", ". bea . pip"], "ada party", "bea party", "pip party")
+  var sitting = Sitting(level), games: List<Game> = [Game(level)], at = 0
+  for step in steps {
+    var next = copy games[at]
+    if slide_of(step) is some(move) {
+      sitting.play(move)
+      next.play(move)
+    } else if step == :restart {
+      sitting.start_over()
+      next = Game(level)
+    }
+
+    if next != games[at] {
+      games = games[..at + 1] + [next]
+      at += 1
+    } else if step == :undo {
+      expect sitting.step_back() == (at > 0)
+      at = max(at - 1, 0)
+    } else if step == :redo {
+      expect sitting.step_forward() == (at < games.size - 1)
+      at = min(at + 1, games.size - 1)
+    }
+
+    expect sitting.game == games[at]
+    expect sitting.can_undo() == (at > 0) and sitting.can_redo() == (at < games.size - 1)
+  }
+}
