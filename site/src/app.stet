@@ -6,10 +6,14 @@ import ./levels/chapters { chapter_of, levels }
 import ./levels/daily
 import ./state/calendar
 import ./state/progress
+import ./state/sound
 import ./views/play { Play }
 import ./views/win { Onward }
 
 const config = site.Config { base: "./" }
+
+// Whatever handler is added, bests are saved only by way of `bests.record`, which takes only a win.
+claim never uses Storage.set except [progress.record_win, sound.toggle]
 
 view Page() {
   // This is read only once, so that winning a level doesn't whisk it away.

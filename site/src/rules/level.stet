@@ -38,6 +38,10 @@ pub fn Level.count_to_beat(self) -> Int { @solution.size + 2 }
 
 // A win earns one star, beating the count earns two, and a shortest way earns three.
 pub fn Level.stars(self, move_count: Int) -> Int {
+  claim 1 <= result <= 3
+  claim (result == 3) == (move_count <= @solution.size)
+  claim (result >= 2) == (move_count < @count_to_beat())
+
   if move_count <= @solution.size { 3 } else if move_count < @count_to_beat() { 2 } else { 1 }
 }
 

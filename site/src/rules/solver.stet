@@ -80,6 +80,14 @@ pub fn check_count(level: Level) -> Bool {
     and shortest_win(Game(level), level.solution.size - 1) is none
 }
 
+// In a level whose count is true, a win gets the third star just when no win is shorter.
+pub proof fn third_star_is_for_the_fewest(won: Game) {
+  require has_true_count(won.level) and won.outcome() == :won
+  claim (won.level.stars(won.moves.size) == 3) == every other: Game {
+    if identical(other.level, won.level) and other.outcome() == :won { other.moves.size >= won.moves.size }
+  }
+}
+
 // Whether the plan has news for someone who isn't in the drawer, which a sketch would overlook.
 fn needs_an_outsider(level: Level) -> Bool {
   level.must_learn.any(

@@ -3,6 +3,8 @@ import json { Json }
 import storage
 import time
 import ../levels/chapters { levels }
+import ../rules/bests
+import ../rules/game { Game }
 
 data Progress { fewest_moves: Map<Text, Int> = Map() }
 Progress is Json
@@ -15,10 +17,8 @@ pub fn day_id(day: time.Date) -> Text { "day-{day}" }
 
 pub fn best(id: Str) -> Int? { @saved.value.fewest_moves.get(id) }
 
-pub fn record_win(id: Str, move_count: Int) {
-  @saved.change(
-    it => it.fewest_moves[id] = min(it.fewest_moves.get(id) else move_count, move_count)
-  )
+pub fn record_win(id: Str, game: Game) {
+  @saved.change(it => bests.record(edit it.fewest_moves, id, game))
 }
 
 // For each level in order, which is 0 if it hasn't been won.

@@ -1,5 +1,6 @@
 // One sitting at a level, and how its changes are shown.
 import ../rules/drawer { Move }
+import ../rules/game { Game }
 import ../rules/hint { Hint, hint_for }
 import ../rules/level { Level }
 import ../rules/sitting { Sitting }
@@ -8,7 +9,7 @@ import ../views/scene { Scene }
 import ./playback { playback }
 import ./gliding { slip }
 
-pub helper session(level: Level, motion: slip, on.win: Int) {
+pub helper session(level: Level, motion: slip, on.win: Game) {
   var sitting = Sitting(level)
 
   pub live game = @sitting.game
@@ -35,7 +36,7 @@ pub helper session(level: Level, motion: slip, on.win: Int) {
     before = copy @moves
     @sitting.play(move)
     show_change(before)
-    if @game.outcome() == :won { on.win(@moves.size) }
+    if @game.outcome() == :won { on.win(@game) }
   }
 
   pub fn step_back() {

@@ -33,6 +33,26 @@ test "a leak isn't recorded as a win" {
   expect tab.count(css(".leak")) == 1 and tab.count(css(".win, #best")) == 0
 }
 
+test "a win that's undone keeps its best, and what's played afterward can't spoil it" {
+  tab = open_level(1)
+  win_in(tab, 2)
+  tab.click("Undo")
+  expect move_count(tab) == "1" and tab.texts(css("#best")) == ["2"]
+  tab.click("Restart")
+  drag(tab, row(1, 1))
+  expect tab.count(css(".leak")) == 1
+  tab.reload()
+  expect tab.texts(css("#best")) == ["2"] and tab.texts(css("#star-total")) == ["★ 2/72"]
+}
+
+test "wins in two tabs are both kept" {
+  (first, second) = (open_level(1), open_level(2))
+  win_in(first, 2)
+  for move in levels[1].solution { drag(second, move) }
+  first.reload()
+  expect first.texts(css("#best")) == ["2"] and first.texts(css("#star-total")) == ["★ 5/72"]
+}
+
 test "a win stays on the screen, and a later visit opens the next level" {
   tab = open_tab("/")
   wait(1s)
