@@ -74,10 +74,9 @@ pub fn check_count(level: Level) -> Bool {
   claim terminates
   claim if result { has_true_count(level) }
 
+  if shortest_win(Game(level), level.solution.size - 1) is not none { return false }
   solved = Game.replay(level, level.solution)
-  solved.outcome() == :won
-    and solved.moves == level.solution
-    and shortest_win(Game(level), level.solution.size - 1) is none
+  solved.outcome() == :won and solved.moves == level.solution
 }
 
 // In a level whose count is true, a win gets the third star just when no win is shorter.
