@@ -10,7 +10,7 @@ import ../rules/solver { check_count, has_true_count }
 const side = 4
 const move_count = 4
 
-// About one try in 30 is kept, and no day out of 1,500 took more than 218.
+// Of 1,500 days that were dealt, none needed more than 218.
 const most_tries = 2000
 
 // For a day on which every try fails. The others take their title, tip and secrets from it.

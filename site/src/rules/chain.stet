@@ -64,11 +64,8 @@ proof fn only_one_chain(game: Game, a: [Whisper], b: [Whisper], fact: Fact) {
 
   if carried(game, a, fact) and carried(game, b, fact) {
     prove a[a.size - 1] == b[b.size - 1]
-    prove (a.size > 1) == (b.size > 1)
     if a.size > 1 {
       source = Fact { ..fact, utensil: a[a.size - 2].listener }
-      prove carried(game, a[..a.size - 1], source)
-      prove carried(game, b[..b.size - 1], source)
       only_one_chain(game, a[..a.size - 1], b[..b.size - 1], source)
     }
   }

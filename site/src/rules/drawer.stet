@@ -132,12 +132,6 @@ fn Drawer.moves_along(self, axis: Axis) -> List<Move> {
   length = @length(axis)
   var moves = List<Move>()
   for index in 0..@line_count(axis) {
-    invariant every move: Move {
-      if move.line.axis == axis and @can_slide(move) and move.line.index < index {
-        any listed in moves { are_alike(self, listed, move) }
-      }
-    }
-
     for ahead in 1..length {
       invariant every move: Move {
         if move.line.axis == axis

@@ -4,7 +4,7 @@ import ./drawer { Drawer, Move }
 import ./level { Fact, Level }
 import ./nestling { group_knows }
 import ./talk { has_to_tell, is_by_the_rules, talk }
-import ./whispers { Whisper, as_of, goes_on, has_right_newest, is_genuine, is_news, knows, newest }
+import ./whispers { Whisper, as_of, has_right_newest, is_genuine, is_news, knows, newest }
 
 part proofs/game
 
@@ -143,7 +143,6 @@ pub fn Game.replay(level: Level, moves: [Move]) -> Game {
 
   var game = Game(level)
   for done, move in moves {
-    invariant identical(game.level, level)
     invariant every whole: Game {
       if identical(whole.level, level) and begins_with(whole.moves, moves) {
         game.moves == moves[..done]

@@ -44,6 +44,8 @@ pub fn pool(drawer: Drawer, before: [Whisper], move_number: Int) -> List<Whisper
   while next < log.size {
     // Each whisper that has been dealt with has reached all of its listener's nestled neighbors.
     invariant every i in 0..next { is_handed_on(drawer, log, log[i]) }
+
+    // Every whisper is news, and there's only so much of that.
     invariant log.size <= before.size + most_news
     decreases before.size + most_news - next
 
@@ -64,7 +66,6 @@ fn hand_on(drawer: Drawer, edit log: List<Whisper>, at: Int, move_number: Int) {
 
   (teller, rumor) = (log[at].listener, log[at].rumor)
   for done, listener in Utensil.all {
-    invariant goes_on(drawer, old log, log, move_number)
     invariant every i in 0..done {
       if drawer.nestles(teller, Utensil.all[i]) { knows(log, Utensil.all[i], rumor) }
     }

@@ -67,11 +67,6 @@ pub fn Sketch.of(game: Game) -> Sketch {
   var cells = List.filled(drawer.rows * drawer.columns, Cell {})
   for utensil, spot in drawer.spots {
     invariant cells.size == drawer.rows * drawer.columns
-    invariant every cell in cells { describes(cell, game.level, game.log) }
-    invariant every at, cell in cells { is_in_place(drawer, cell, at) }
-    invariant every other, there in drawer.spots {
-      _rest.has(other) or cells[index_of(drawer.rows, drawer.columns, there)].who == other
-    }
 
     prove index_of(drawer.rows, drawer.columns, spot) == spot.row * drawer.columns + spot.column
     cells[spot.row * drawer.columns + spot.column] = Cell {
@@ -164,32 +159,18 @@ fn Sketch.slid(self, move: Move) -> Sketch {
   }
 
   for place in 0..length {
-    invariant next.rows == @rows and next.columns == @columns and next.cells.size == @cells.size
+    // The line's first cells have gone where they belong, and the other lines are as they were.
     invariant if fits { is_slid_up_to(self, next.cells, move, place) }
 
+    from = first + stride * place
+    to = first + stride * (place + move.distance).floor_mod(length)
     prove if fits {
-      is_slid_up_to(
-        self,
-        next.cells.with_item_at(
-          first + stride * (place + move.distance).floor_mod(length),
-          @cells[first + stride * place],
-        ),
-        move,
-        place + 1,
-      )
+      is_slid_up_to(self, next.cells.with_item_at(to, @cells[from]), move, place + 1)
     } by {
-      slide_one_more(
-        self,
-        next.cells,
-        move,
-        place,
-        first + stride * place,
-        first + stride * (place + move.distance).floor_mod(length),
-      )
+      slide_one_more(self, next.cells, move, place, from, to)
     }
 
-    next.cells[first + stride * (place + move.distance).floor_mod(length)] =
-      @cells[first + stride * place]
+    next.cells[to] = @cells[from]
   }
 
   next
@@ -208,11 +189,12 @@ fn Sketch.talk(edit self) {
   heard = @overheard(pairs)
   spec pooled = @cells
   for at, edit cell in @cells {
-    invariant @cells.size == pooled.size
-    invariant every i in at..pooled.size { identical(@cells[i], pooled[i]) }
+    // The cells so far have listened, and the rest are as the pooling left them.
     invariant every i in 0..at {
       has_listened(pooled[i], @cells[i], if nestled[i] { 0 } else { heard[i] })
     }
+
+    invariant every i in at..pooled.size { identical(@cells[i], pooled[i]) }
 
     if not nestled[at] { cell.listen(heard[at]) }
   }
@@ -245,9 +227,7 @@ fn Sketch.overheard(self, pairs: [(Int, Int)]) -> List<Rumors> {
   claim is_overheard(@cells, pairs, pairs.size, result)
 
   var heard = List.filled(@cells.size, Rumors(0))
-  for done, (a, b) in pairs {
-    invariant is_overheard(@cells, pairs, done, heard)
-
+  for (a, b) in pairs {
     heard[a] = joined(heard[a], @cells[b].tells())
     heard[b] = joined(heard[b], @cells[a].tells())
   }
@@ -280,9 +260,6 @@ fn Sketch.touching_pairs(self) -> List<(Int, Int)> {
 
   var pairs = List<(Int, Int)>()
   for at, cell in @cells {
-    invariant are_within(pairs, @cells.size)
-    invariant lists_neighbors(@cells, @columns, pairs, at)
-
     if cell.kind is none { continue }
     if at % @columns > 0 and @cells[at - 1].kind is not none { pairs.push((at - 1, at)) }
     if at >= @columns and @cells[at - @columns].kind is not none { pairs.push((at - @columns, at)) }
@@ -303,28 +280,18 @@ fn Sketch.pool(edit self, pairs: [(Int, Int)]) -> List<Bool> {
 
   var nestled = List.filled(@cells.size, false), is_settled = false
   while not is_settled {
-    invariant @rows == old @rows and @columns == old @columns and nestled.size == @cells.size
     invariant only_learns(old @cells, @cells) and adds_nothing_needless(old @cells, @cells, pairs)
     invariant every at in 0..nestled.size {
       if nestled[at] { is_in_nest(old @cells, pairs, pairs.size, at) }
     }
 
-    invariant if is_settled {
-      are_level(@cells, pairs, pairs.size) and every at in 0..nestled.size {
-        if is_in_nest(old @cells, pairs, pairs.size, at) { nestled[at] }
-      }
-    }
-
+    // A pass that changes nothing is the last, and any other has taught someone something.
     decreases room_to_learn(@cells) + Int(not is_settled)
 
     is_settled = true
     spec room = room_to_learn(@cells)
     for done, (a, b) in pairs {
-      invariant @rows == old @rows and @columns == old @columns and nestled.size == @cells.size
       invariant only_learns(old @cells, @cells) and adds_nothing_needless(old @cells, @cells, pairs)
-      invariant every at in 0..nestled.size {
-        if nestled[at] { is_in_nest(old @cells, pairs, pairs.size, at) }
-      }
 
       invariant every at in 0..nestled.size {
         if is_in_nest(old @cells, pairs, done, at) { nestled[at] }

@@ -1,5 +1,5 @@
 import ./drawer { Move, are_alike }
-import ./game { Game, Outcome, agree_at, begins_with, is_turn, leads_to, outcome_of }
+import ./game { Game, Outcome, agree_at, leads_to, outcome_of }
 import ./level { Fact, Level }
 import ./sketch { Sketch, depicts, depicts_game, is_up_to_drawer }
 import ./whispers { as_of, knows }
@@ -83,7 +83,9 @@ pub fn check_count(level: Level) -> Bool {
 pub proof fn third_star_is_for_the_fewest(won: Game) {
   require has_true_count(won.level) and won.outcome() == :won
   claim (won.level.stars(won.moves.size) == 3) == every other: Game {
-    if identical(other.level, won.level) and other.outcome() == :won { other.moves.size >= won.moves.size }
+    if identical(other.level, won.level) and other.outcome() == :won {
+      other.moves.size >= won.moves.size
+    }
   }
 }
 

@@ -2,7 +2,7 @@
 import ./cutlery { Rumor, Utensil }
 import ./drawer { Drawer }
 import ./nestling { group_knows, pool }
-import ./whispers { Whisper, goes_on, has_right_newest, is_news, knows, learns, newest }
+import ./whispers { Whisper, goes_on, has_right_newest, is_news, knows, newest }
 
 // Returns the log after one round of talk. First the nestled spoons pool their rumors, and then
 // everyone else listens to their neighbors.
@@ -88,14 +88,6 @@ proof fn last_heard_is_newest(before: [Whisper], after: [Whisper], fork: Utensil
   }
 
   claim has_right_newest(before, after, fork)
-
-  if after.find_last_where(whisper => whisper.listener == fork) is some(last)
-      and last >= before.size {
-    prove newest(after, fork) == after[last].rumor
-    prove learns(before, after, fork, after[last].rumor)
-  } else {
-    prove newest(after, fork) == newest(before, fork)
-  }
 }
 
 // A spoon tells all that its group knows, a fork its newest rumor, and a knife nothing.
@@ -139,13 +131,6 @@ fn overheard(
 
   var heard = List<Whisper>()
   for rumors_done, rumor in Rumor.all {
-    invariant every whisper in heard { Int(whisper.rumor) < rumors_done }
-    invariant every teller: Utensil, listener: Utensil, topic: Rumor {
-      if Int(topic) < rumors_done and overhears(drawer, before, pooled, teller, listener, topic) {
-        knows(heard, listener, topic)
-      }
-    }
-
     for listeners_done, listener in Utensil.all {
       invariant every whisper in heard {
         Int(whisper.rumor) < rumors_done

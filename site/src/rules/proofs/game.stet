@@ -7,7 +7,6 @@ proof fn later_talk_is_left_out(before: [Whisper], after: [Whisper], move_number
   claim as_of(after, move_number) == as_of(before, move_number)
 
   prove after == before + after[before.size..]
-  prove as_of(after[before.size..], move_number) == []
 }
 
 // Two games that begin with the same moves have the same drawer and the same record after each.

@@ -61,9 +61,6 @@ proof fn same_outcome(sketch: Sketch, level: Level, drawer: Drawer, log: [Whispe
 proof fn overlap(a: Rumors, b: Rumors) {
   claim ((a & b) != 0) == any rumor: Rumor { has(a, rumor) and has(b, rumor) }
   claim ((a & ~b) != 0) == any rumor: Rumor { has(a, rumor) and not has(b, rumor) }
-
-  prove ((a & b) != 0) == Rumor.all.any(rumor => has(a, rumor) and has(b, rumor))
-  prove ((a & ~b) != 0) == Rumor.all.any(rumor => has(a, rumor) and not has(b, rumor))
 }
 
 spec fn shifted(rows: Length, columns: Length, spot: Spot, move: Move) -> Spot {

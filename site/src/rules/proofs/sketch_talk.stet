@@ -53,9 +53,6 @@ proof fn turn_is_slide_and_round(game: Game, m: Int, move: Move) {
 proof fn either_way_round(place: Int, a: Int, b: Int, length: Length) {
   require a.floor_mod(length) == b.floor_mod(length)
   claim (place + a).floor_mod(length) == (place + b).floor_mod(length)
-
-  prove (place + a).floor_mod(length) == (place + a.floor_mod(length)).floor_mod(length)
-  prove (place + b).floor_mod(length) == (place + b.floor_mod(length)).floor_mod(length)
 }
 
 // Which cells are neighbors.
@@ -85,20 +82,6 @@ proof fn next_is_beside(rows: Length, columns: Length, a: Spot, b: Spot) {
   claim is_next(columns, index_of(rows, columns, a), index_of(rows, columns, b))
     == ((a.row == b.row and a.column + 1 == b.column)
       or (a.column == b.column and a.row + 1 == b.row))
-
-  prove index_of(rows, columns, b) % columns == b.column
-
-  if b.column > 0 {
-    prove index_of(rows, columns, Spot { ..b, column: b.column - 1 })
-      == index_of(rows, columns, b) - 1
-  }
-
-  if b.row > 0 {
-    prove index_of(rows, columns, Spot { ..b, row: b.row - 1 })
-      == index_of(rows, columns, b) - columns
-  } else {
-    prove index_of(rows, columns, b) < columns
-  }
 }
 
 // Whether the pairs are just the cells of the utensils that touch.
@@ -139,13 +122,8 @@ proof fn pairs_touch(
       and drawer.touches(a, b)
       and drawer.touches(b, a)
   } by {
-    (first, second) = pair
-    prove pairs.has((first, second))
-    prove is_next(columns, first, second)
-      and cells[first].kind is not none
-      and cells[second].kind is not none
-    prove describes(cells[first], level, log) and describes(cells[second], level, log)
-    prove is_in_place(drawer, cells[first], first) and is_in_place(drawer, cells[second], second)
+    // Each cell of a pair holds someone, and their spots are side by side as their cells are.
+    prove is_in_place(drawer, cells[pair.0], pair.0) and is_in_place(drawer, cells[pair.1], pair.1)
     if cells[pair.0].who is some(a) and cells[pair.1].who is some(b) {
       next_is_beside(rows, columns, drawer.spots[a], drawer.spots[b])
     }
@@ -160,10 +138,8 @@ proof fn pairs_touch(
     }
   } by {
     next_is_beside(rows, columns, drawer.spots[a], drawer.spots[b])
-    next_is_beside(rows, columns, drawer.spots[b], drawer.spots[a])
     (here, there) =
       (index_of(rows, columns, drawer.spots[a]), index_of(rows, columns, drawer.spots[b]))
-    prove cells[here].who == a and cells[there].who == b
     prove pairs.has((here, there)) or pairs.has((there, here))
   }
 }
@@ -349,12 +325,6 @@ proof fn alone_or_not(drawer: Drawer, log: [Whisper], utensil: Utensil, rumor: R
   claim if not drawer.is_nestled(utensil) and group_knows(drawer, log, utensil, rumor) {
     knows(log, utensil, rumor)
   }
-
-  none_at_all = Steps { count: 0 }
-  prove is_within(drawer, utensil, utensil, none_at_all.count)
-  prove every other: Utensil {
-    if drawer.nestles(other, utensil) { drawer.nestles(utensil, other) }
-  }
 }
 
 // Listening.
@@ -424,8 +394,6 @@ proof fn top_bit(news: Rumors, top: Rumors, latest: Rumor) {
   }
 
   claim every rumor: Rumor { has(top, rumor) == (rumor == latest) }
-
-  prove Rumor.all.all(rumor => not has(news, rumor) or Int(rumor) <= Int(latest))
 }
 
 proof fn hears_neighbors(
@@ -490,13 +458,6 @@ proof fn round_is_depicted(
   claim is_laid_out(last, drawer) and every cell in last { describes(cell, level, after) }
 
   prove every at in 0..cells.size { last[at].who == cells[at].who }
-  prove every at in 0..cells.size {
-    if cells[at].who is some(teller) {
-      every rumor: Rumor {
-        has(pooled[at].tells(), rumor) == has_to_tell(drawer, before, teller, rumor)
-      }
-    }
-  }
 
   prove every at in 0..cells.size { describes(last[at], level, after) } by {
     if cells[at].who is some(utensil) {
@@ -531,7 +492,6 @@ proof fn round_is_depicted(
       )
     } else {
       prove every rumor: Rumor { not has(heard[at], rumor) }
-      overlap(heard[at], heard[at])
     }
   }
 }

@@ -102,7 +102,6 @@ proof fn one_move_earlier(sketch: Sketch, move: Move, next: Sketch, rest: [Move]
     }
   } by {
     outcome_at(game, m + 1)
-    prove are_alike(game.drawers[m], move, game.moves[m])
     prove goes_by(game, m + 1, rest)
   }
 }
@@ -115,8 +114,6 @@ proof fn outsiders_hear_nothing(game: Game, m: Int, fact: Fact) {
   prove every whisper in game.log {
     if whisper.listener == fact.utensil { whisper.move_number == 0 }
   }
-
-  prove knows(as_of(game.log, 0), fact.utensil, fact.rumor) == game.level.known.has(fact)
 }
 
 // What a game's outcome, and an outsider in its plan, say about every game that it leads to.
@@ -135,8 +132,6 @@ proof fn goes_on_from(game: Game) {
       if not game.level.drawer.spots.has(fact.utensil) {
         later.holds(fact) == game.level.known.has(fact)
       }
-    } by {
-      outsiders_hear_nothing(later, 0, fact)
     }
   }
 }
