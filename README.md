@@ -28,52 +28,84 @@ The brief leaves some things open. What was decided here is in italics.
 - Everyone else listens to their neighbors. A spoon tells all that its group knows, and a knife tells
   nothing. A fork tells only its newest rumor, *as it was when the move began. Of several rumors that
   it learns at once, the last on the plan is the newest. Hearing one again doesn't renew it.*
-- Nobody forgets a rumor. *Undo takes back the whole move, with all that was said.*
+- Nobody forgets a rumor. *Undo takes back the whole move, with all that was said. It goes back as
+  far as 1,000 steps, and a Restart is one of them.*
 - A level is won when everyone on the plan has been told, and lost when anyone hears what they must
   never hear. *A move that does both is a leak.*
 - *The count to beat is two more than the fewest possible moves. A win earns one star, beating the
   count earns two, and the fewest moves earn three. Hints are free, and every level is open.*
 
 Best results and the sound setting are kept in the browser. A game that's under way isn't. The junk
-drawer changes at the player's own midnight.
+drawer changes at the player's own midnight. *Bests are saved by a level's number or a day's date, so
+an old level or day must never be dealt afresh.*
 
 ## What's proved
 
 These hold for every drawer and every move, in the calls that return. The claims are in
-site/src/rules.
+site/src/rules, unless another folder is named.
 
 - **Sliding.** A move shifts its line by its distance, with wrapping, and leaves the rest alone.
-  Nobody is lost, falls out or lands on anyone else. A slide that's shorter than its line is never
-  refused until the game is over. (drawer.stet, game.stet)
+  Nobody is lost, falls out or lands on anyone else. A slide of one of the drawer's lines, by less
+  than its length, is never refused until the game is over. A line outside the drawer always is.
+  Two utensils touch just when they're one step apart. (drawer.stet, game.stet)
 - **Nobody forgets.** A move takes no rumor from anyone, and never rewrites the record. (game.stet)
 - **Exactly the union.** After a move, a nestled spoon knows a rumor if and only if some member of
   its group, of whatever shape, knew it before. (game.stet, nestling.stet)
 - **Forks and knives.** Anyone who isn't nestled learns exactly what the spoons beside them know, and
-  the rumor that each fork beside them had learned last. Nothing comes from a knife. (talk.stet)
-- **The chain is real.** Every leak has a chain, and there's none without a leak. It starts with
-  someone who knew at the start, and ends with the one who mustn't hear. Each link is in the game's
-  record, in order of time, between two utensils that touched on that move. (chain.stet)
+  the newest rumor of each fork beside them. Nothing comes from a knife. (talk.stet)
+- **A fork's newest rumor** starts as the last that the level lists for it. After a move, it's the
+  last in the table of rumors of those that the fork has just learned. If it has learned none, its
+  newest stays, whatever it has heard again. (game.stet, whispers.stet)
+- **The chain is the actual one.** Every leak has a chain, and there's none without a leak. It
+  starts with someone who knew at the start, and ends with the one who mustn't hear. Each link is in
+  the game's record, in order of time, between two utensils that touched on that move, and was news
+  to its listener. No link blames a knife, and none blames a fork for a rumor that wasn't its newest
+  or for telling a nestled spoon. The record holds no other such chain. (chain.stet)
 - **No false win.** A game is won just when every goal is met and no secret is out. (game.stet)
+- **Undo leaves no trace.** Two games with the same level and moves are the same in every way, and
+  replaying a game's first moves gives it as it stood then. Restart leaves no moves. An Undo right
+  after a move or a Restart gives back the very game from before it, and so does a Redo right after
+  an Undo. (game.stet, sitting.stet)
+- **A best is a win.** Only a won game changes a best, only under the name that it's given, and
+  never for the worse. The page's code has no other way to save one. (bests.stet, ../app.stet)
+- **The search misses nothing.** If the solver finds no win within some number of moves, the real
+  rules have none. A way that it does find wins by the real rules, and no way is shorter.
+  (solver.stet, sketch.stet)
+- **The third star** goes to a win just when no win is shorter, in any level whose count is true.
+  That's one whose solution wins, and that can't be won in fewer moves. (solver.stet, level.stet)
+- **Nothing runs forever.** A round of talk, a replay, the tracing of a leak, the solver and the
+  junk drawer's dealer all come to an end. That doesn't say how soon, or that they never panic.
+
+## What's checked as it runs
+
+- That a junk drawer's count is true, and is four, is checked on every deal, by the proved solver and
+  the real rules. It's proved that no level gets past without that check. After 2,000 failed tries,
+  the dealer gives a spare drawer, which is checked too. (../levels/daily.stet)
+- Indexes, sums and other guards that the compiler hasn't proved.
 
 ## What's only tested
 
-- What counts as touching, which is a definition that the claims share with the code, and which of
-  several rumors becomes a fork's newest. That a round of talk always ends isn't proved either.
-- That each level can be won in its number of moves, by the real rules, and in no fewer. The search
-  for a shorter way uses a fast copy of the rules, which is compared with them on random games.
-- Hints, stars and the junk drawer, of which 90 days are tried. Its search has no limit on tries.
-- All that the page shows and does, including that it hands the rules the right moves.
-  Page tests read back the drawing, the plan, the chain and the
-  scores, and try drags, fingers, taps, keys and interruptions. No test listens to the sound, and
-  nobody has tried the page with a screen reader.
+- That the count of each of the 24 levels is true. The tests play its solution by the real rules, and
+  run the proved solver to one move fewer.
+- That the 24 levels and the junk drawers stay the puzzles that bests were saved for. Every day of
+  2027 is pinned, and six far or odd days.
+- Who is a spoon, a fork or a knife, and that nestling takes two spoons, which are definitions that
+  the claims share with the code. Also that the plan lists rumors in their table's order.
+- Which game a longer run of Undo and Redo comes to, which is compared with a list of whole games.
+- Hints, apart from the search that they use, and that a junk drawer has no needless goal.
+- All that the page shows and does, including that it hands the rules the right moves, and saves
+  every win, under the right level's name. Page tests read back the drawing, the plan, the chain and
+  the scores, and try drags, fingers, taps, keys, interruptions and two tabs. No test listens to the
+  sound, and nobody has tried the page with a screen reader.
 
 ## The code
 
 | In site/src | |
 |-|-|
-| rules/ | The game, its claims and the solver, with no vars or views |
+| rules/ | The game, Undo, bests and the solver, with their claims, and no vars or views |
+| rules/proofs/ | The lemmas, which a reader of the claims can skip |
 | levels/ | The four chapters, and the dealer of the junk drawer |
-| state/ | A sitting at a level, the hand that moves, the pace of the talk, progress and sound |
+| state/ | How a sitting is shown, the hand that moves, the pace of the talk, progress and sound |
 | views/ | The drawing and the panels, each with its style sheet |
 
 The page uses Stet's look, icons, dialog, shortcuts and undo. It leaves extra/sortable, which moves
