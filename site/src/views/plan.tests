@@ -64,3 +64,9 @@ test "a fork shows its newest rumor on its tines" {
   drag(tab, column(0, -1))
   expect tab.count(css("[data-utensil=fern] .speared .rumor-cake")) == 1
 }
+
+// A fork's tie-break goes by the table of rumors, and the player can only see the plan.
+test "the plan lists the rumors in the order in which a fork takes them" {
+  titles = open_level(21).texts(css(".plan h4")).map(text => "{text.words().list()[1]}")
+  expect titles == ["party", "cake", "gift", "fib"]
+}
