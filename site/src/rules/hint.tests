@@ -31,3 +31,9 @@ test "after any wandering, following the hints wins when they say that it will" 
 
   expect game.outcome() == :won
 }
+
+test "a first move that's as good as the solution's is followed up, in a five-move level" {
+  level = levels[21]
+  expect level.solution.size == 5 and level.solution[0] != row(0, -1)
+  expect hint_for(Game.replay(level, [row(0, -1)])) is some(:slide(_, 4))
+}
