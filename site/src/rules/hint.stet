@@ -1,5 +1,5 @@
 import ./drawer { Move }
-import ./game { Game }
+import ./game { Game, leads_to }
 import ./solver { shortest_win }
 
 // A deeper search would keep the page busy for seconds.
@@ -8,8 +8,18 @@ pub const search_depth = 3
 // A way to win from here, or else how many moves to undo to get back to one.
 pub type Hint = slide(move: Move, moves_left: Int) | go_back(count: Int)
 
-// It's none once the game is over.
 pub fn hint_for(game: Game) -> Hint? {
+  claim (result is none) == (game.outcome() != :playing)
+
+  // Nobody is sent back while they can still earn three stars, or by more moves than they've made.
+  claim if result is some(:go_back(count)) {
+    1 <= count <= game.moves.size and every later: Game {
+      if leads_to(game, later) and later.outcome() == :won {
+        game.level.stars(later.moves.size) < 3
+      }
+    }
+  }
+
   if game.outcome() != :playing { return none }
   solution = game.level.solution
   on_track = moves_on_track(game)
@@ -21,6 +31,8 @@ pub fn hint_for(game: Game) -> Hint? {
 // How many of the first moves match the level's solution. This compares the drawers, since a line
 // can reach the same place by going either way round.
 fn moves_on_track(game: Game) -> Int {
+  claim 0 <= result <= game.moves.size
+
   ideal = Game.replay(game.level, game.level.solution).drawers
   var count = 0
   while count < game.moves.size and ideal.get(count + 1) == game.drawers[count + 1] { count += 1 }
