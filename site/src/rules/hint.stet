@@ -2,8 +2,9 @@ import ./drawer { Move }
 import ./game { Game, leads_to }
 import ./solver { shortest_win }
 
-// A deeper search would keep the page busy for seconds.
-pub const search_depth = 3
+// Each further move makes a search some 30 times as slow, so it goes past this only while the third
+// star may be within reach.
+const usual_depth = 3
 
 // A way to win from here, or else how many moves to undo to get back to one.
 pub type Hint = slide(move: Move, moves_left: Int) | go_back(count: Int)
@@ -24,7 +25,8 @@ pub fn hint_for(game: Game) -> Hint? {
   solution = game.level.solution
   on_track = moves_on_track(game)
   if on_track == game.moves.size { return :slide(solution[on_track], solution.size - on_track) }
-  way = shortest_win(game, search_depth) else return :go_back(game.moves.size - on_track)
+  depth = max(usual_depth, solution.size - game.moves.size)
+  way = shortest_win(game, depth) else return :go_back(game.moves.size - on_track)
   :slide(way[0], way.size)
 }
 
