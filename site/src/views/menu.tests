@@ -32,3 +32,11 @@ test "the browser deals a day the drawer that's pinned for it in daily.tests" {
 test "a day that isn't one opens the first level" {
   expect open_tab("/?day=2027-02-30").texts(css("h2")) == ["Psst!"]
 }
+
+test "a menu that's left open overnight leads to the new day's drawer" {
+  tab = open_tab("/")
+  tab.click("Drawers")
+  wait(24h)
+  tab.click("Today’s junk drawer")
+  expect tab.address() == "/?day=2027-03-02"
+}
