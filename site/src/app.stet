@@ -36,11 +36,10 @@ view Page() {
 }
 
 view Numbered(number: Int) {
-  var today = calendar.today()
   live onward = if number < levels.size {
     Onward { label: "Next drawer", address: "?level={number + 1}" }
   } else {
-    Onward { label: "Today’s junk drawer", address: "?day={@today}" }
+    Onward { label: "Today’s junk drawer", address: "?day={calendar.today}" }
   }
 
   <Play

@@ -7,8 +7,6 @@ import ./dialog_header { DialogHeader }
 import ./stars { Stars }
 
 pub view Menu(current: Int?, on.close) {
-  var today = calendar.today()
-
   <dialog.Dialog class="menu" aria-label="Drawers" on.close={on.close()}>
     <DialogHeader title="Pick a drawer" on.close={on.close()}/>
     <div class="chest">
@@ -30,10 +28,10 @@ pub view Menu(current: Int?, on.close) {
     </div>
     <section class="daily">
       <h3>"A new one every day"</h3>
-      <a href="?day={@today}" on.click={on.close()}>
+      <a href="?day={calendar.today}" on.click={on.close()}>
         <span class="label">
           <b>"Today’s junk drawer"</b>
-          if progress.best(progress.day_id(@today)) is some(count) { " · done in {count}" }
+          if progress.best(progress.day_id(calendar.today)) is some(count) { " · done in {count}" }
         </span>
       </a>
     </section>
