@@ -89,3 +89,11 @@ test "Undo in the middle of a drag drops the line" {
   wait(1s)
   expect drawn(tab) == first_plan and move_count(tab) == "0"
 }
+
+test "after Z takes back a leak, the keys are on the drawer again" {
+  tab = open_for_keys(1)
+  press_all(tab, "down space right space")
+  expect tab.is_focused("Take it back")
+  press_all(tab, "z right space down space")
+  expect move_count(tab) == "1" and drawn(tab) == "ada . . / . . . / pip . bea"
+}
