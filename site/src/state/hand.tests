@@ -97,3 +97,32 @@ test "after Z takes back a leak, the keys are on the drawer again" {
   press_all(tab, "z right space down space")
   expect move_count(tab) == "1" and drawn(tab) == "ada . . / . . . / pip . bea"
 }
+
+// In the first level, two slides win from the top row, and one leaks from the middle row.
+table Stroke | keys: Str {
+  slide      | "space right space"
+  down       | "down"
+  undo       | "z"
+  redo       | "y"
+  restart    | "r"
+  hint       | "h"
+}
+
+type Strokes = List<Stroke> where it.size <= 12
+
+test "whatever is played by key, the focus is on the drawer, or on the card that ended the game" (
+  strokes: Strokes,
+) {
+  set_time_limit(120s)
+  tab = open_level(1)
+
+  // With no sound, this can run in the simulated browser, which is quicker.
+  tab.click("Turn sound off")
+  tab.focus(css("#board"))
+  tab.set_frame_rate(4)
+  for stroke in strokes {
+    press_all(tab, stroke.keys)
+    is_over = tab.count(css(".verdict")) > 0
+    expect tab.is_focused(css(if is_over { ".verdict .primary" } else { "#board" }))
+  }
+}
