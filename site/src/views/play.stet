@@ -32,12 +32,16 @@ pub view Play(level: Level, id: Str, number: Int?, caption: Str, onward: Onward)
 
   fn obey(event: KeyEvent) {
     command = @keys.press(event, commands) else return
+    was_over = @play.game.outcome() != :playing
     match command {
       :undo => @play.step_back()
       :redo => @play.step_forward()
       :restart => @play.start_over()
       :hint => @play.ask_for_hint()
     }
+
+    // The card that ended the game took the focus, and is now gone.
+    if was_over and @play.game.outcome() == :playing { Window.focus("board") }
   }
 
   <div on.keydown={obey(event)}>
