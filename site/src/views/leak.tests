@@ -57,3 +57,12 @@ test "restarting while a link is shown goes back to the start" {
   expect drawn(tab) == "ada . bea pip / . . kit . / . fern . ."
   expect tab.count(css(".leak, .thread")) == 0
 }
+
+test "on a phone, picking a face brings the drawer into sight" {
+  tab = open_level(24)
+  tab.resize(360, 640)
+  drag(tab, row(1, -1))
+  tab.click("Bea knew from the start.")
+  wait(1s)
+  expect tab.bounding_box(css("#board")).y >= 0.0
+}
