@@ -64,5 +64,33 @@ test "on a phone, picking a face brings the drawer into sight" {
   drag(tab, row(1, -1))
   tab.click("Bea knew from the start.")
   wait(1s)
-  expect tab.bounding_box(css("#board")).y >= 0.0
+  expect shows_whole_drawer(tab, 640)
+}
+
+// The browser scrolls by whole pixels, so a fraction of one may be left over.
+fn shows_whole_drawer(tab: BrowserTab, window_height: Int) -> Bool {
+  board = tab.bounding_box(css("#board"))
+  board.y > -1.0 and board.y + board.height < F64(window_height) + 1.0
+}
+
+test "on any screen, each button of a leak's card leaves the whole drawer in sight" {
+  set_time_limit(120s)
+  (width, height) = each((320, 568), (390, 664), (667, 375), (844, 390), (1280, 600))
+  tab = open_level(15)
+  tab.resize(width, height)
+  tab.set_frame_rate(4)
+  tab.focus(css("#board"))
+  for key in "space up space space down space space right space".words() { tab.press(key) }
+  wait(3s)
+  for button in [
+    "Fern knew from the start.",
+    "On move 1, Fern passed it on to Ada.",
+    "Ada knew from the start.",
+    "Ada knew from the start.",
+    "Take it back",
+  ] {
+    tab.click(button)
+    wait(1s)
+    expect shows_whole_drawer(tab, height)
+  }
 }
