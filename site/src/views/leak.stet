@@ -7,6 +7,12 @@ import ./token { InlineToken }
 import ./words { recollection }
 
 pub view Leak(play: session) {
+  // On a narrow screen, the drawer may have scrolled away to make room for this card.
+  fn show_moment(link: Whisper) {
+    play.recall(link)
+    Window.scroll_into_view("board")
+  }
+
   fn take_back() {
     play.step_back()
     Window.focus("board")
@@ -24,7 +30,7 @@ pub view Leak(play: session) {
             link={link}
             is_last={link == last}
             is_shown={play.recalled == link}
-            on.recall={play.recall(link)}
+            on.recall={show_moment(link)}
           />
         }
       </ol>
