@@ -126,3 +126,16 @@ test "whatever is played by key, the focus is on the drawer, or on the card that
     expect tab.is_focused(css(if is_over { ".verdict .primary" } else { "#board" }))
   }
 }
+
+// A browser takes the pointer from the board like this when, say, its own menu swallows the
+// release.
+test "a drag whose release is never heard doesn't stick to the mouse" {
+  tab = open_level(1)
+  point(tab, 0.0, 0.0)
+  tab.pointer_down()
+  point(tab, 0.0, 1.0)
+  tab.fire_event(css("#board"), "lostpointercapture")
+  point(tab, 0.0, 2.0)
+  wait(1s)
+  expect drawn(tab) == first_plan
+}
