@@ -139,3 +139,22 @@ test "a drag whose release is never heard doesn't stick to the mouse" {
   wait(1s)
   expect drawn(tab) == first_plan
 }
+
+test "however a drag is broken off, no move is made, and the next drag starts afresh" {
+  tab = open_level(1)
+  point(tab, 0.0, 0.0)
+  tab.pointer_down()
+  point(tab, 0.0, 1.0)
+  match each("escape", "tab", "pointercancel", "lostpointercapture") {
+    "escape" => tab.press("escape")
+    "tab" => tab.press("tab")
+    name => tab.fire_event(css("#board"), name)
+  }
+
+  point(tab, 0.0, 2.0)
+  tab.pointer_up()
+  wait(1s)
+  expect drawn(tab) == first_plan and move_count(tab) == "0"
+  drag(tab, row(2, 1))
+  expect drawn(tab) == "ada . . / . . bea / . pip ." and move_count(tab) == "1"
+}
