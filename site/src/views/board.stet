@@ -38,6 +38,7 @@ pub view Board(scene: Scene, grip: hand, motion: slip, hint: Hint?) {
         on.pointermove={grip.pointer_move(event)}
         on.pointerup={grip.pointer_up(event)}
         on.pointercancel={grip.pointer_cancel(event)}
+        on.lostpointercapture={grip.pointer_cancel(event)}
       >
         <Stitching drawer={scene.drawer}/>
         <Nests drawer={@at_rest}/>
