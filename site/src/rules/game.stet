@@ -185,14 +185,11 @@ pub fn Game.allows(self, move: Move) -> Bool {
     <= move.line.index
     < if move.line.axis == :row { @drawer().rows } else { @drawer().columns }
 
-  // While the game is on, no slide is refused unless it would change nothing.
-  claim if @outcome() == :playing
-      and is_in_drawer
-      and 0 < move.distance.abs() < @drawer().length(move.line.axis) {
-    result
-  }
+  spec length = if move.line.axis == :row { @drawer().columns } else { @drawer().rows }
 
-  claim if @outcome() != :playing or not is_in_drawer { not result }
+  // While the game is on, a slide of any distance is a move, unless it goes a whole number of times
+  // round.
+  claim result == (@outcome() == :playing and is_in_drawer and move.distance.floor_mod(length) != 0)
 
   @outcome() == :playing and @drawer().can_slide(move)
 }
