@@ -44,3 +44,20 @@ test "any mix of slides, Undo, Redo and Restart leaves the game that a list of w
     expect sitting.can_undo() == (at > 0) and sitting.can_redo() == (at < games.size - 1)
   }
 }
+
+test "Undo goes back 1,000 steps, and Redo comes all the way forward again" {
+  set_time_limit(120s)
+  var sitting = Sitting(level_of(["ada . . ."], "ada party", "bea party", ""))
+
+  // Every tenth step is a Restart, which keeps the games short to replay.
+  for step in 1..=1005 {
+    if step % 10 == 0 { sitting.start_over() } else { sitting.play(row(0, step % 3 + 1)) }
+  }
+
+  latest = copy sitting.game
+  for _ in 0..1000 { expect sitting.step_back() }
+  expect not sitting.can_undo()
+  expect sitting.game.moves == [row(0, 2), row(0, 3), row(0, 1), row(0, 2), row(0, 3)]
+  for _ in 0..1000 { expect sitting.step_forward() }
+  expect not sitting.can_redo() and sitting.game == latest
+}

@@ -98,6 +98,14 @@ test "after Z takes back a leak, the keys are on the drawer again" {
   expect move_count(tab) == "1" and drawn(tab) == "ada . . / . . . / pip . bea"
 }
 
+test "and so they are after R starts a won level again" {
+  tab = open_for_keys(1)
+  press_all(tab, "space right right space")
+  expect tab.is_focused("Next drawer")
+  press_all(tab, "r")
+  expect tab.is_focused(css("#board"))
+}
+
 // In the first level, two slides win from the top row, and one leaks from the middle row.
 table Stroke | keys: Str {
   slide      | "space right space"

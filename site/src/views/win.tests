@@ -53,6 +53,27 @@ test "wins in two tabs are both kept" {
   expect first.texts(css("#best")) == ["2"] and first.texts(css("#star-total")) == ["★ 5/72"]
 }
 
+test "a win keeps the bests that another tab saved while this one was frozen" {
+  tab = open_level(1)
+  tab.store(:local, "progress", `{"fewest_moves": {"level-1": 1, "level-2": 2}}`, is_heard: false)
+  win_in(tab, 2)
+  tab.reload()
+  expect tab.texts(css("#best")) == ["1"] and tab.texts(css("#star-total")) == ["★ 5/72"]
+}
+
+test "a win that storage had no room for is saved with the next" {
+  tab = open_level(1)
+  tab.set_storage_full(true)
+  win_in(tab, 1)
+  expect tab.has_text(css("body"), "couldn't be saved")
+  tab.set_storage_full(false)
+  tab.click("Next drawer")
+  wait(1s)
+  for move in levels[1].solution { drag(tab, move) }
+  tab.reload()
+  expect tab.texts(css("#star-total")) == ["★ 6/72"]
+}
+
 test "a win stays on the screen, and a later visit opens the next level" {
   tab = open_tab("/")
   wait(1s)
