@@ -153,7 +153,7 @@ test "however a drag is broken off, no move is made, and the next drag starts af
   point(tab, 0.0, 0.0)
   tab.pointer_down()
   point(tab, 0.0, 1.0)
-  match each("escape", "tab", "pointercancel", "lostpointercapture") {
+  match each("escape", "tab", "pointercancel", "lostpointercapture", "contextmenu") {
     "escape" => tab.press("escape")
     "tab" => tab.press("tab")
     name => tab.fire_event(css("#board"), name)
@@ -165,4 +165,25 @@ test "however a drag is broken off, no move is made, and the next drag starts af
   expect drawn(tab) == first_plan and move_count(tab) == "0"
   drag(tab, row(2, 1))
   expect drawn(tab) == "ada . . / . . bea / . pip ." and move_count(tab) == "1"
+}
+
+// On a Mac, a click with Ctrl is a press of the main button, whose release goes to the menu.
+test "a press that opens the browser's menu doesn't stick to the mouse" {
+  tab = open_level(1)
+  point(tab, 0.0, 0.0)
+  tab.pointer_down()
+  tab.fire_event(css("#board"), "contextmenu")
+  point(tab, 0.0, 2.0)
+  wait(1s)
+  expect drawn(tab) == first_plan
+}
+
+test "a finger that rests for long enough to ask for a menu can still drag" {
+  tab = open_level(1)
+  tab.finger_down(css("#board"), 50.0, 60.0)
+  tab.fire_event(css("#board"), "contextmenu")
+  tab.finger_move(css("#board"), 160.0, 60.0)
+  tab.finger_up()
+  wait(1s)
+  expect drawn(tab) == ". ada . / . . bea / pip . ."
 }
