@@ -16,7 +16,7 @@ table arrow(key: Str) -> (Axis, Int)? {
   else         => none
 }
 
-data Press { pointer: Int, from: Point, spot: Spot }
+data Press { pointer: Int, is_mouse: Bool, from: Point, spot: Spot }
 
 pub helper hand(play: session, motion: slip) {
   var press: Press? = none
@@ -47,7 +47,12 @@ pub helper hand(play: session, motion: slip) {
     if event.button != 0 or @press is not none or play.game.outcome() != :playing { return }
     if @pending is not none { put_down() }
     from = point_of(event, play.game.drawer())
-    @press = Press { pointer: event.id, from, spot: spot_at(from, play.game.drawer()) }
+    @press = Press {
+      pointer: event.id,
+      is_mouse: not event.touch and not event.pen,
+      from,
+      spot: spot_at(from, play.game.drawer()),
+    }
   }
 
   pub fn pointer_move(event: PointerEvent) {
@@ -84,6 +89,11 @@ pub helper hand(play: session, motion: slip) {
 
   pub fn pointer_cancel(event: PointerEvent) {
     if @press?.pointer == event.id { put_down() }
+  }
+
+  // The browser's menu swallows a mouse's release. A finger asks for one just by resting.
+  pub fn menu_opened() {
+    if @press is some(held) and held.is_mouse { put_down() }
   }
 
   fn make(move: Move) {

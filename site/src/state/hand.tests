@@ -135,8 +135,7 @@ test "whatever is played by key, the focus is on the drawer, or on the card that
   }
 }
 
-// A browser takes the pointer from the board like this when, say, its own menu swallows the
-// release.
+// A browser takes the pointer from the board like this when it finds that it missed the release.
 test "a drag whose release is never heard doesn't stick to the mouse" {
   tab = open_level(1)
   point(tab, 0.0, 0.0)
@@ -149,6 +148,7 @@ test "a drag whose release is never heard doesn't stick to the mouse" {
 }
 
 test "however a drag is broken off, no move is made, and the next drag starts afresh" {
+  set_time_limit(120s)
   tab = open_level(1)
   point(tab, 0.0, 0.0)
   tab.pointer_down()

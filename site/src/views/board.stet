@@ -39,6 +39,7 @@ pub view Board(scene: Scene, grip: hand, motion: slip, hint: Hint?) {
         on.pointerup={grip.pointer_up(event)}
         on.pointercancel={grip.pointer_cancel(event)}
         on.lostpointercapture={grip.pointer_cancel(event)}
+        on.contextmenu={grip.menu_opened()}
       >
         <Stitching drawer={scene.drawer}/>
         <Nests drawer={@at_rest}/>
