@@ -15,6 +15,17 @@ secret leaks, the page names who carried it, and picking a face shows the drawer
 
 It's written in Stet, whose pages are experimental. This one has been tried only in Chromium.
 
+## Questions for the owner
+
+- Should a game that's under way be kept? A reload, Back or a visit to another drawer loses its moves
+  without asking. They could be saved for each level, as bests are.
+- Should a nestled spoon hear a fork beside it? Here it doesn't, so that its group knows exactly the
+  union. The fork could speak after the pooling instead, but the levels would have to be solved again.
+- Should a win by hints earn stars and a best? Here it does, so hints alone can earn all 72.
+- Should a day's junk drawer be open before its day? Here any date can be typed into the address.
+- Should one damaged entry in the saved bests cost the rest? Here the page starts from none, without
+  a word, and keeps the old text under "progress.unread". It could keep the entries that it can read.
+
 ## The rules
 
 The brief leaves some things open. What was decided here is in italics.
@@ -34,6 +45,9 @@ The brief leaves some things open. What was decided here is in italics.
   never hear. *A move that does both is a leak.*
 - *The count to beat is two more than the fewest possible moves. A win earns one star, beating the
   count earns two, and the fewest moves earn three. Hints are free, and every level is open.*
+- *A hint gives the next move of the level's solution. Once the player has left that, it gives a
+  shortest way on if that takes up to three moves or still earns three stars. Otherwise it says how
+  far back the solution was left.*
 
 Best results and the sound setting are kept in the browser. A game that's under way isn't. The junk
 drawer changes at the player's own midnight. *Bests are saved by a level's number or a day's date, so
@@ -45,9 +59,9 @@ These hold for every drawer and every move, in the calls that return. The claims
 site/src/rules, unless another folder is named.
 
 - **Sliding.** A move shifts its line by its distance, with wrapping, and leaves the rest alone.
-  Nobody is lost, falls out or lands on anyone else. A slide of one of the drawer's lines, by less
-  than its length, is never refused until the game is over. A line outside the drawer always is.
-  Two utensils touch just when they're one step apart. (drawer.stet, game.stet)
+  Nobody is lost, falls out or lands on anyone else. A slide is a move just when the game is on,
+  its line is in the drawer, and it doesn't go a whole number of times round. Two utensils touch
+  just when they're one step apart. (drawer.stet, game.stet)
 - **Nobody forgets.** A move takes no rumor from anyone, and never rewrites the record. (game.stet)
 - **Exactly the union.** After a move, a nestled spoon knows a rumor if and only if some member of
   its group, of whatever shape, knew it before. (game.stet, nestling.stet)
@@ -66,13 +80,16 @@ site/src/rules, unless another folder is named.
   replaying a game's first moves gives it as it stood then. Restart leaves no moves. An Undo right
   after a move or a Restart gives back the very game from before it, and so does a Redo right after
   an Undo. (game.stet, sitting.stet)
-- **A best is a win.** Only a won game changes a best, only under the name that it's given, and
-  never for the worse. The page's code has no other way to save one. (bests.stet, ../app.stet)
+- **A best is a win.** The rule for bests changes one only for a won game, only under the name that
+  it's given, and never for the worse. Nothing writes to storage but the saving of a win and the
+  sound switch. That saving a win goes by the rule is only tested. (bests.stet, ../app.stet)
 - **The search misses nothing.** If the solver finds no win within some number of moves, the real
   rules have none. A way that it does find wins by the real rules, and no way is shorter.
   (solver.stet, sketch.stet)
 - **The third star** goes to a win just when no win is shorter, in any level whose count is true.
   That's one whose solution wins, and that can't be won in fewer moves. (solver.stet, level.stet)
+- **A hint doesn't spoil a perfect game.** There's one just while the game is on. It never says to
+  undo while three stars can still be earned, or to undo more moves than were made. (hint.stet)
 - **Nothing runs forever.** A round of talk, a replay, the tracing of a leak, the solver and the
   junk drawer's dealer all come to an end. That doesn't say how soon, or that they never panic.
 
@@ -89,14 +106,18 @@ site/src/rules, unless another folder is named.
   run the proved solver to one move fewer.
 - That the 24 levels and the junk drawers stay the puzzles that bests were saved for. Every day of
   2027 is pinned, and six far or odd days.
-- Who is a spoon, a fork or a knife, and that nestling takes two spoons, which are definitions that
-  the claims share with the code. Also that the plan lists rumors in their table's order.
-- Which game a longer run of Undo and Redo comes to, which is compared with a list of whole games.
-- Hints, apart from the search that they use, and that a junk drawer has no needless goal.
+- Who is a spoon, a fork or a knife, that a spoon is nestled when it touches another, that to know a
+  rumor is to have heard it in the record, and the count to beat. Those are definitions that the
+  claims share with the code. Also that the plan lists rumors in their table's order.
+- Which game a longer run of Undo and Redo comes to, which is compared with a list of whole games,
+  and the limit of 1,000 steps.
+- That following the hints wins when they say that it will.
+- That a junk drawer has no needless goal, and that the dealer gives anything but the spare.
 - All that the page shows and does, including that it hands the rules the right moves, and saves
   every win, under the right level's name. Page tests read back the drawing, the plan, the chain and
-  the scores, and try drags, fingers, taps, keys, interruptions and two tabs. No test listens to the
-  sound, and nobody has tried the page with a screen reader.
+  the scores, and try drags, fingers, taps, keys, interruptions, small screens, midnight, full
+  storage and two tabs. No test listens to the sound, and nobody has tried the page with a screen
+  reader.
 
 ## The code
 

@@ -12,7 +12,7 @@ import ./views/win { Onward }
 
 const config = site.Config { base: "./" }
 
-// Whatever handler is added, bests are saved only by way of `bests.record`, which takes only a win.
+// Whatever handler is added, only these two write to storage. What they write is only tested.
 claim never uses Storage.set except [progress.record_win, sound.toggle]
 
 view Page() {
