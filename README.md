@@ -112,7 +112,7 @@ site/src/rules, unless another folder is named.
 - Which game a longer run of Undo and Redo comes to, which is compared with a list of whole games,
   and the limit of 1,000 steps.
 - That following the hints wins when they say that it will.
-- That a junk drawer has no needless goal, and that the dealer gives anything but the spare.
+- That a junk drawer has no needless goal, and that each day gets its own and not the spare.
 - All that the page shows and does, including that it hands the rules the right moves, and saves
   every win, under the right level's name. Page tests read back the drawing, the plan, the chain and
   the scores, and try drags, fingers, taps, keys, interruptions, small screens, midnight, full
