@@ -23,8 +23,6 @@ It's written in Stet, whose pages are experimental. This one has been tried only
   union. The fork could speak after the pooling instead, but the levels would have to be solved again.
 - Should a win by hints earn stars and a best? Here it does, so hints alone can earn all 72.
 - Should a day's junk drawer be open before its day? Here any date can be typed into the address.
-- Should one damaged entry in the saved bests cost the rest? Here the page starts from none, without
-  a word, and keeps the old text under "progress.unread". It could keep the entries that it can read.
 
 ## The rules
 
@@ -52,6 +50,11 @@ The brief leaves some things open. What was decided here is in italics.
 Best results and the sound setting are kept in the browser. A game that's under way isn't. The junk
 drawer changes at the player's own midnight. *Bests are saved by a level's number or a day's date, so
 an old level or day must never be dealt afresh.*
+
+A saved best is damaged unless it's a whole number that's at least its drawer's fewest moves. A
+damaged one counts as never won, costs no other, and is replaced by the next win. *Of two sound
+entries for one drawer, the better counts.* If the text can't be read at all, the page starts from no
+bests, and the next win sets that text aside under "progress.unread".
 
 ## What's proved
 
@@ -83,6 +86,9 @@ site/src/rules, unless another folder is named.
 - **A best is a win.** The rule for bests changes one only for a won game, only under the name that
   it's given, and never for the worse. Nothing writes to storage but the saving of a win and the
   sound switch. That saving a win goes by the rule is only tested. (bests.stet, ../app.stet)
+- **Damage costs no sound best.** Of the saved entries, no sound one is lost or made worse, and no
+  damaged one counts. Reading the entries from the saved text, and looking up each drawer's fewest
+  moves, are only tested. (bests.stet)
 - **The search misses nothing.** If the solver finds no win within some number of moves, the real
   rules have none. A way that it does find wins by the real rules, and no way is shorter.
   (solver.stet, sketch.stet)

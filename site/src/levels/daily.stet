@@ -8,7 +8,7 @@ import ../rules/level { Fact, Level, facts }
 import ../rules/solver { check_count, has_true_count }
 
 const side = 4
-const move_count = 4
+pub const move_count = 4
 
 // Of 1,500 days that were dealt, none needed more than 218.
 const most_tries = 2000

@@ -3,17 +3,53 @@ import json { Json }
 import storage
 import time
 import ../levels/chapters { levels }
+import ../levels/daily
 import ../rules/bests
 import ../rules/game { Game }
+
+const day_prefix = "day-"
 
 data Progress { fewest_moves: Map<Text, Int> = Map() }
 Progress is Json
 
-live saved = storage.slot("progress", Progress {})
+live saved = storage.slot("progress", Progress {}, from_text: read_progress)
+
+// Each entry is read by itself, so that a damaged one costs no other. It's none if the text can't
+// be read at all.
+fn read_progress(text: Str) -> Progress? {
+  options = json.Options { allow_duplicates: true, keep_deeper_raw: true }
+  document = json.parse_with(text, options) catch _ { return none }
+  members = document.at("fewest_moves").as_object() else return json.try_decode<Progress>(text)
+  var entries = List<bests.Entry>()
+  for member in members {
+    entries.push(bests.Entry {
+      id: member.name,
+      count: whole_number(member.value),
+      fewest_possible: fewest_possible(member.name),
+    })
+  }
+
+  Progress { fewest_moves: bests.sound_ones(entries) }
+}
+
+// Unlike `as_int`, this takes 3.0 for 3.
+fn whole_number(node: json.Node) -> Int? {
+  if node.value() is not :number(_) { return none }
+  node.decimal(Int.min_value(), Int.max_value(), 0) catch _ { return none }
+}
+
+// An id that isn't known may be a later page's, so its best is kept if any game could earn it.
+fn fewest_possible(id: Str) -> Int {
+  for i, level in levels {
+    if id == level_id(i + 1) { return level.solution.size }
+  }
+
+  if id.starts_with(day_prefix) { daily.move_count } else { 1 }
+}
 
 pub fn level_id(number: Int) -> Text { "level-{number}" }
 
-pub fn day_id(day: time.Date) -> Text { "day-{day}" }
+pub fn day_id(day: time.Date) -> Text { "{day_prefix}{day}" }
 
 pub fn best(id: Str) -> Int? { @saved.value.fewest_moves.get(id) }
 

@@ -3,8 +3,6 @@ import test_tabs { BrowserTab, css, open_blank_tab, wait }
 import ../helpers { drag }
 import ../rules/drawer { row }
 
-with test_tabs
-
 fn open_with_progress(address: Str, text: Str) -> BrowserTab {
   tab = open_blank_tab()
   tab.store(:local, "progress", text)
@@ -15,7 +13,7 @@ fn open_with_progress(address: Str, text: Str) -> BrowserTab {
 
 fn star_total(tab: BrowserTab) -> Text { tab.texts(css("#star-total")).join("") }
 
-test "a damaged best costs no other, and the next win replaces it" {
+test "a damaged best costs no other, and the next win replaces it" with test_tabs {
   set_time_limit(120s)
   text = `{"fewest_moves": {"level-1": 1, "level-2": ?, "level-3": 3, "level-24": 7}}`
   tab = open_with_progress("/", text.replace("?", each(`"x"`, "null", "1.5", "0", "-5")))
@@ -26,7 +24,7 @@ test "a damaged best costs no other, and the next win replaces it" {
   expect star_total(tab) == "★ 9/72" and tab.texts(css("#best")) == ["1"]
 }
 
-test "a best that's too good to be true earns nothing" {
+test "a best that's too good to be true earns nothing" with test_tabs {
   expect star_total(open_with_progress("/", `{"fewest_moves": {"level-24": 4}}`)) == "★ 0/72"
 }
 
@@ -45,17 +43,15 @@ const junk: List<Text> = [
   "[".repeat(200) + "]".repeat(200),
 ]
 
-test "whatever is saved, the bests shown are just the sound ones, before and after a win" (
-  seed: u32,
-) {
-  set_time_limit(120s)
-  var rng = random.new(seed), entries = List<Text>(), expected = List<(Text, List<Text>)>()
-  for (id, address, fewest) in [
-    ("level-2", "/?level=2", 1),
-    ("level-5", "/?level=5", 3),
-    ("level-24", "/?level=24", 5),
-    ("day-2027-01-08", "/?day=2027-01-08", 4),
-  ] {
+// Each one's id and fewest moves.
+const drawers: List<(Text, Int)> = [
+  ("level-2", 1), ("level-5", 3), ("level-24", 5), ("day-2027-01-08", 4),
+]
+
+// A text to save, and the bests that it should give.
+fn random_progress(seed: Int) -> (Text, Map<Text, Int>) {
+  var rng = random.new(seed), entries = List<Text>(), expected = Map<Text, Int>()
+  for (id, fewest) in drawers {
     // Damage to a name can give a drawer a second entry.
     var sound = List<Int>()
     for _ in 0..rng.below(3) {
@@ -65,16 +61,36 @@ test "whatever is saved, the bests shown are just the sound ones, before and aft
       if not is_junk and count >= fewest { sound.push(count) }
     }
 
-    expected.push((address, if sound.min() is some(count) { ["{count}"] } else { [] }))
+    if sound.min() is some(count) { expected[id] = count }
   }
 
   rng.shuffle(edit entries)
-  (address, shown) = expected[rng.below(expected.size)]
-  tab = open_with_progress(address, "\{\"fewest_moves\": \{{entries.join(", ")}\}\}")
-  expect tab.texts(css("#best")) == shown
+  ("\{\"fewest_moves\": \{{entries.join(", ")}\}\}", expected)
+}
+
+test "whatever is saved, the bests that are read are just the sound ones" (seed: u32) {
+  (text, expected) = random_progress(seed)
+  expect read_progress(text) == Progress { fewest_moves: expected }
+}
+
+test "and the page shows just those, before and after a win" with test_tabs {
+  set_time_limit(120s)
+  (text, expected) = random_progress(each(0..8))
+  tab = open_with_progress("/", text)
+  expect bests_shown(tab) == expected
   win_first_level(tab)
-  tab.visit(address)
-  expect tab.texts(css("#best")) == shown
+  expect bests_shown(tab) == expected
+}
+
+fn bests_shown(tab: BrowserTab) -> Map<Text, Int> {
+  var shown = Map<Text, Int>()
+  for (id, _) in drawers {
+    (kind, name) = id.cut('-')
+    tab.visit("/?{kind}={name else ""}")
+    for count in tab.texts(css("#best")) { shown[id] = count.to_int() else panic("not a count") }
+  }
+
+  shown
 }
 
 // By key and with no sound, this can run in the simulated browser, which is quicker.
@@ -85,18 +101,19 @@ fn win_first_level(tab: BrowserTab) {
   expect tab.texts(css("#best")) == ["1"]
 }
 
-test "a whole number is sound however it's written" {
+test "a whole number is sound however it's written" with test_tabs {
   text = `{"fewest_moves": {"level-5": ?}}`.replace("?", each("30", "30.0", "3e1"))
   expect open_with_progress("/?level=5", text).texts(css("#best")) == ["30"]
 }
 
-test "a best of a drawer that this page doesn't have outlasts a save" {
+test "a best of a drawer that this page doesn't have outlasts a save" with test_tabs {
   tab = open_with_progress("/", `{"fewest_moves": {"level-25": 6}}`)
   win_first_level(tab)
   expect tab.stored(:local, "progress") == `{"fewest_moves":{"level-25":6,"level-1":1}}`
 }
 
-test "text that can't be read at all counts as no bests, and is set aside at the next win" {
+test "text that can't be read at all counts as no bests, and is set aside at the next win"
+    with test_tabs {
   text = each(`{"fewest_moves": {"level-3": 3`, "soup", "[]", "7", `{"fewest_moves": [3]}`)
   tab = open_with_progress("/", text)
   expect star_total(tab) == "★ 0/72"
