@@ -187,3 +187,19 @@ test "a finger that rests for long enough to ask for a menu can still drag" {
   wait(1s)
   expect drawn(tab) == ". ada . / . . bea / pip . ."
 }
+
+// The page hears this press, but the test's mouse has no button down, as if its release were lost.
+fn press_and_lose_release(tab: BrowserTab, name: Str) {
+  tab.fire_event(css("[data-utensil={name}]"), "pointerdown")
+}
+
+test "a press whose release is lost before the mouse has moved doesn't stick to it" {
+  tab = open_level(1)
+  point(tab, 0.0, 0.0)
+  press_and_lose_release(tab, "ada")
+  point(tab, 0.0, 2.0)
+  wait(1s)
+  expect drawn(tab) == first_plan
+  tap(tab, 0.0, 2.0)
+  expect drawn(tab) == first_plan and move_count(tab) == "0"
+}
