@@ -203,3 +203,41 @@ test "a press whose release is lost before the mouse has moved doesn't stick to 
   tap(tab, 0.0, 2.0)
   expect drawn(tab) == first_plan and move_count(tab) == "0"
 }
+
+test "wherever a mouse goes with no button down, nothing is held, and any kind of move works next" {
+  set_time_limit(120s)
+  tab = open_for_keys(1)
+  if each(false, true) { tap(tab, 0.0, 0.0) }
+  point(tab, 1.0, 2.0)
+  press_and_lose_release(tab, "bea")
+
+  // Along Bea's row, along her column, and too short a way for a drag.
+  (to_row, to_column) = each((1.0, 0.0), (0.0, 2.0), (1.05, 2.05))
+  point(tab, to_row, to_column)
+  wait(1s)
+  expect drawn(tab) == first_plan and tab.count(css(".picked")) == 0
+  match each("drag", "taps", "keys", "finger") {
+    "drag" => drag(tab, row(0, 1))
+    "taps" => for column_index in [0.0, 1.0] { tap(tab, 0.0, column_index) }
+    "keys" => press_all(tab, "space right space")
+    else => {
+      tab.finger_down(css("#board"), 50.0, 60.0)
+      tab.finger_move(css("#board"), 160.0, 60.0)
+      tab.finger_up()
+      wait(1s)
+    }
+  }
+
+  expect drawn(tab) == ". ada . / . . bea / pip . ." and move_count(tab) == "1"
+}
+
+// The page may scroll another spot under a mouse that's still.
+test "a mouse's next press starts afresh, even if it hasn't been seen to move" {
+  tab = open_level(1)
+  point(tab, 0.0, 2.0)
+  press_and_lose_release(tab, "ada")
+  tab.pointer_down()
+  tab.pointer_up()
+  wait(1s)
+  expect drawn(tab) == first_plan and move_count(tab) == "0"
+}
