@@ -1,4 +1,5 @@
 // Turns drags, taps and keys into moves.
+import browser
 import ../rules/drawer { Axis, Line, Move, Spot }
 import ../views/geometry { Point, point_of, spot_at, spot_height, spot_width }
 import ./session { session }
@@ -17,6 +18,11 @@ table arrow(key: Str) -> (Axis, Int)? {
 }
 
 data Press { pointer: Int, is_mouse: Bool, from: Point, spot: Spot }
+
+// Only the browser's own event says which buttons are down.
+fn has_no_button_down(event: PointerEvent) -> Bool {
+  browser.event_of(event.handle)?.as<MouseEvent>()?.buttons == 0
+}
 
 pub helper hand(play: session, motion: slip) {
   var press: Press? = none
@@ -43,7 +49,13 @@ pub helper hand(play: session, motion: slip) {
     put_down()
   }
 
+  fn is_from_held_mouse(event: PointerEvent) -> Bool {
+    @press is some(held) and held.is_mouse and held.pointer == event.id
+  }
+
   pub fn pointer_down(event: PointerEvent) {
+    // A release can be lost without a word, but a mouse can't be pressed twice without one.
+    if is_from_held_mouse(event) { put_down() }
     if event.button != 0 or @press is not none or play.game.outcome() != :playing { return }
     if @pending is not none { put_down() }
     from = point_of(event, play.game.drawer())
@@ -56,6 +68,14 @@ pub helper hand(play: session, motion: slip) {
   }
 
   pub fn pointer_move(event: PointerEvent) {
+    if is_from_held_mouse(event) and has_no_button_down(event) {
+      put_down()
+    } else {
+      drag_to(event)
+    }
+  }
+
+  fn drag_to(event: PointerEvent) {
     start = @press else return
     if event.id != start.pointer { return }
     to = point_of(event, play.game.drawer())
@@ -82,7 +102,7 @@ pub helper hand(play: session, motion: slip) {
   pub fn pointer_up(event: PointerEvent) {
     start = @press else return
     if event.id != start.pointer { return }
-    pointer_move(event)
+    drag_to(event)
     @press = none
     if @pending is some(move) { make(move) } else { tap(start.spot) }
   }
