@@ -28,3 +28,25 @@ test "a hint says how far to go back from a dead end" {
   expect tab.texts(css("#news")) == ["There’s no quick way from here. Undo 2 moves and ask again."]
   expect tab.count(css(".suggestion")) == 0
 }
+
+// By key and with no sound, this can run in the simulated browser, which is quicker.
+test "a hint says to Restart just when Undo can't go back far enough" {
+  set_time_limit(120s)
+  tab = open_level(5)
+  tab.click("Turn sound off")
+  tab.focus(css("#board"))
+  for key in "down space right space right {"space down space ".repeat(999)} h".words() {
+    tab.press(key)
+  }
+
+  expect tab.texts(css("#news"))
+    == ["There’s no quick way from here. Undo 1,000 moves and ask again."]
+  for key in "space down space h".words() { tab.press(key) }
+  expect tab.texts(css("#news")) == ["There’s no quick way from here. Restart and ask again."]
+
+  // That leaves 1,000 moves, but only 999 Undos.
+  for key in ["z", "h"] { tab.press(key) }
+  expect tab.texts(css("#news")) == ["There’s no quick way from here. Restart and ask again."]
+  for key in ["r", "h"] { tab.press(key) }
+  expect tab.texts(css("#news")) == ["Slide row 3 right by 2, and you can finish in 2 more."]
+}
