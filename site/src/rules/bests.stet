@@ -6,7 +6,9 @@ pub data Entry { id: Text, count: Int?, fewest_possible: Int }
 // The bests among the entries, leaving out any that no game could have earned.
 pub fn sound_ones(entries: [Entry]) -> Map<Text, Int> {
   claim every id, best in result {
-    any entry in entries { entry.id == id and entry.count == best and best >= entry.fewest_possible }
+    any entry in entries {
+      entry.id == id and entry.count == best and best >= entry.fewest_possible
+    }
   }
 
   // No sound best is lost or made worse, whatever the other entries hold.

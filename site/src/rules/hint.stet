@@ -9,8 +9,11 @@ const usual_depth = 3
 // A way to win from here, or else how many moves to undo to get back to one.
 pub type Hint = slide(move: Move, moves_left: Int) | go_back(count: Int)
 
-pub fn hint_for(game: Game) -> Hint? {
+pub fn hint_for(game: Game, undos_left: Int) -> Hint? {
   claim (result is none) == (game.outcome() != :playing)
+
+  // A hint only asks for as many Undos as there are.
+  claim if result is some(:go_back(count)) { count <= undos_left }
 
   // Nobody is sent back while they can still earn three stars, or by more moves than they've made.
   claim if result is some(:go_back(count)) {

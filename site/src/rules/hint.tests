@@ -5,11 +5,11 @@ import ./drawer { column, row }
 test "the solution still counts if its line goes the other way round" {
   level = levels[23]
   expect level.solution[0] == row(0, 2)
-  expect hint_for(Game.replay(level, [row(0, -3)])) == :slide(column(2, -1), 4)
+  expect hint_for(Game.replay(level, [row(0, -3)]), 1) == :slide(column(2, -1), 4)
 }
 
 test "there's no hint once the game is over" {
-  expect hint_for(Game.replay(levels[0], [each(row(0, 2), row(1, 1))])) is none
+  expect hint_for(Game.replay(levels[0], [each(row(0, 2), row(1, 1))]), 1) is none
 }
 
 test "after any wandering, following the hints wins when they say that it will" (seed: u32) {
@@ -18,13 +18,13 @@ test "after any wandering, following the hints wins when they say that it will" 
   var game = Game(level)
   for move in rng.sample(level.drawer.all_moves(), rng.below(4)) { game.play(move) }
   if game.outcome() != :playing { return }
-  if hint_for(game) is some(:go_back(count)) {
+  if hint_for(game, game.moves.size) is some(:go_back(count)) {
     game = Game.replay(level, game.moves[..game.moves.size - count])
   }
 
-  some(:slide(_, promised)) = hint_for(game) else panic("going back didn't help")
+  some(:slide(_, promised)) = hint_for(game, game.moves.size) else panic("going back didn't help")
   for left in reverse 1..=promised {
-    some(:slide(move, moves_left)) = hint_for(game) else panic("the hints ran out")
+    some(:slide(move, moves_left)) = hint_for(game, game.moves.size) else panic("the hints ran out")
     expect moves_left == left
     game.play(move)
   }
@@ -35,5 +35,5 @@ test "after any wandering, following the hints wins when they say that it will" 
 test "a first move that's as good as the solution's is followed up, in a five-move level" {
   level = levels[21]
   expect level.solution.size == 5 and level.solution[0] != row(0, -1)
-  expect hint_for(Game.replay(level, [row(0, -1)])) is some(:slide(_, 4))
+  expect hint_for(Game.replay(level, [row(0, -1)]), 1) is some(:slide(_, 4))
 }

@@ -18,6 +18,13 @@ pub fn Sitting.can_undo(self) -> Bool { @history.can_undo() }
 
 pub fn Sitting.can_redo(self) -> Bool { @history.can_redo() }
 
+// How many times in a row Undo would work. The history doesn't say, so this tries it on a copy.
+pub fn Sitting.undos_left(self) -> Int {
+  var history = copy @history, moves = copy @game.moves, count = 0
+  while history.undo(edit moves) { count += 1 }
+  count
+}
+
 pub fn Sitting.play(edit self, move: Move) {
   claim identical(@game.level, old @game.level)
   claim if old @game.allows(move) {

@@ -40,7 +40,7 @@ test "any mix of slides, Undo, Redo and Restart leaves the game that a list of w
       at = min(at + 1, games.size - 1)
     }
 
-    expect sitting.game == games[at]
+    expect sitting.game == games[at] and sitting.undos_left() == at
     expect sitting.can_undo() == (at > 0) and sitting.can_redo() == (at < games.size - 1)
   }
 }
@@ -55,6 +55,7 @@ test "Undo goes back 1,000 steps, and Redo comes all the way forward again" {
   }
 
   latest = copy sitting.game
+  expect sitting.undos_left() == 1000
   for _ in 0..1000 { expect sitting.step_back() }
   expect not sitting.can_undo()
   expect sitting.game.moves == [row(0, 2), row(0, 3), row(0, 1), row(0, 2), row(0, 3)]

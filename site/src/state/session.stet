@@ -60,7 +60,7 @@ pub helper session(level: Level, motion: slip, on.win: Game) {
     @recalled = if @recalled == link { none } else { link }
   }
 
-  pub fn ask_for_hint() { @hint = hint_for(@game) }
+  pub fn ask_for_hint() { @hint = hint_for(@game, @sitting.undos_left()) }
 
   fn show_change(before: [Move]) {
     @recalled = none
