@@ -46,7 +46,7 @@ The brief leaves some things open. What was decided here is in italics.
   count earns two, and the fewest moves earn three. Hints are free, and every level is open.*
 - *A hint gives the next move of the level's solution. Once the player has left that, it gives a
   shortest way on if that takes up to three moves or still earns three stars. Otherwise it says how
-  far back the solution was left.*
+  far back the solution was left.* Just when Undo can't go back that far, it says to Restart.
 
 Best results and the sound setting are kept in the browser. A game that's under way isn't. The junk
 drawer changes at the player's own midnight. *Bests are saved by a level's number or a day's date, so
@@ -96,7 +96,11 @@ site/src/rules, unless another folder is named.
 - **The third star** goes to a win just when no win is shorter, in any level whose count is true.
   That's one whose solution wins, and that can't be won in fewer moves. (solver.stet, level.stet)
 - **A hint doesn't spoil a perfect game.** There's one just while the game is on. It never says to
-  undo while three stars can still be earned, or to undo more moves than were made. (hint.stet)
+  undo or Restart while three stars can still be earned, or to undo more moves than were made.
+  (hint.stet)
+- **A hint asks for no more Undos than are left,** and for a Restart only when they're too few to
+  get back to the solution. Counting the Undos, and finding where the solution was left, are only
+  tested. (hint.stet)
 - **Nothing runs forever.** A round of talk, a replay, the tracing of a leak, the solver and the
   junk drawer's dealer all come to an end. That doesn't say how soon, or that they never panic.
 

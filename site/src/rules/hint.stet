@@ -6,18 +6,20 @@ import ./solver { shortest_win }
 // star may be within reach.
 const usual_depth = 3
 
-// A way to win from here, or else how many moves to undo to get back to one.
-pub type Hint = slide(move: Move, moves_left: Int) | go_back(count: Int)
+// A way to win from here, or else how to get back to one.
+pub type Hint = slide(move: Move, moves_left: Int) | go_back(count: Int) | start_over
 
 pub fn hint_for(game: Game, undos_left: Int) -> Hint? {
   claim (result is none) == (game.outcome() != :playing)
 
-  // A hint only asks for as many Undos as there are.
+  // A hint only asks for as many Undos as there are, and for a Restart only if they're too few.
   claim if result is some(:go_back(count)) { count <= undos_left }
+  claim if result is some(:start_over) { undos_left < game.moves.size - moves_on_track(game) }
 
   // Nobody is sent back while they can still earn three stars, or by more moves than they've made.
-  claim if result is some(:go_back(count)) {
-    1 <= count <= game.moves.size and every later: Game {
+  claim if result is some(:go_back(count)) { 1 <= count <= game.moves.size }
+  claim if result is some(:go_back(_) | :start_over) {
+    every later: Game {
       if leads_to(game, later) and later.outcome() == :won {
         game.level.stars(later.moves.size) < 3
       }
@@ -29,8 +31,9 @@ pub fn hint_for(game: Game, undos_left: Int) -> Hint? {
   on_track = moves_on_track(game)
   if on_track == game.moves.size { return :slide(solution[on_track], solution.size - on_track) }
   depth = max(usual_depth, solution.size - game.moves.size)
-  way = shortest_win(game, depth) else return :go_back(game.moves.size - on_track)
-  :slide(way[0], way.size)
+  if shortest_win(game, depth) is some(way) { return :slide(way[0], way.size) }
+  astray = game.moves.size - on_track
+  if astray <= undos_left { :go_back(astray) } else { :start_over }
 }
 
 // How many of the first moves match the level's solution. This compares the drawers, since a line

@@ -37,3 +37,9 @@ test "a first move that's as good as the solution's is followed up, in a five-mo
   expect level.solution.size == 5 and level.solution[0] != row(0, -1)
   expect hint_for(Game.replay(level, [row(0, -1)]), 1) is some(:slide(_, 4))
 }
+
+test "Undo has only to reach where the solution was left, and isn't needed for a way on" {
+  game = Game.replay(levels[4], [row(2, 2), column(3, 1), row(2, 1)])
+  expect hint_for(game, 2) == :go_back(2) and hint_for(game, 1) == :start_over
+  expect hint_for(Game.replay(levels[0], [row(0, 1)]), 0) is some(:slide(_, 1))
+}

@@ -60,6 +60,7 @@ pub fn advice(hint: Hint) -> Text {
   match hint {
     :go_back(count) =>
       "There’s no quick way from here. Undo {count.with_noun("move", "moves")} and ask again."
+    :start_over => "There’s no quick way from here. Restart and ask again."
     :slide(move, moves_left) => {
       line = "{move.line.axis.name} {move.line.index + 1}"
       way = "{direction(move.line.axis, move.distance > 0)} by {move.distance.abs()}"
