@@ -16,15 +16,6 @@ If the page misses a mouse's release, the line goes back when the mouse next mov
 
 It's written in Stet, whose pages are experimental. This one has been tried only in Chromium.
 
-## Questions for the owner
-
-- Should a game that's under way be kept? A reload, Back or a visit to another drawer loses its moves
-  without asking. They could be saved for each level, as bests are.
-- Should a nestled spoon hear a fork beside it? Here it doesn't, so that its group knows exactly the
-  union. The fork could speak after the pooling instead, but the levels would have to be solved again.
-- Should a win by hints earn stars and a best? Here it does, so hints alone can earn all 72.
-- Should a day's junk drawer be open before its day? Here any date can be typed into the address.
-
 ## The rules
 
 The brief leaves some things open. What was decided here is in italics.
@@ -34,7 +25,7 @@ The brief leaves some things open. What was decided here is in italics.
 - After each move, *the whole drawer talks once. Utensils touch above, below and beside each other,
   but not at corners or across the two ends of a line.*
 - Spoons that touch are nestled. A nestled group ends the move knowing exactly the union of what its
-  members knew. *So that this holds to the letter, nestled spoons don't listen to forks.*
+  members knew. So that this holds to the letter, nestled spoons don't hear forks.
 - Everyone else listens to their neighbors. A spoon tells all that its group knows, and a knife tells
   nothing. A fork tells only its newest rumor, *as it was when the move began. Of several rumors that
   it learns at once, the last on the plan is the newest. Hearing one again doesn't renew it.*
@@ -43,19 +34,33 @@ The brief leaves some things open. What was decided here is in italics.
 - A level is won when everyone on the plan has been told, and lost when anyone hears what they must
   never hear. *A move that does both is a leak.*
 - *The count to beat is two more than the fewest possible moves. A win earns one star, beating the
-  count earns two, and the fewest moves earn three. Hints are free, and every level is open.*
+  count earns two, and the fewest moves earn three. Every level is open.* Hints are free, and a win
+  by them earns its stars.
 - *A hint gives the next move of the level's solution. Once the player has left that, it gives a
   shortest way on if that takes up to three moves or still earns three stars. Otherwise it says how
   far back the solution was left.* Just when Undo can't go back that far, it says to Restart.
 
-Best results and the sound setting are kept in the browser. A game that's under way isn't. The junk
-drawer changes at the player's own midnight. *Bests are saved by a level's number or a day's date, so
-an old level or day must never be dealt afresh.*
+Best results and the sound setting are kept in the browser. The junk drawer changes at the player's
+own midnight, and any date's opens from the address. *Bests and games are saved by a level's number or
+a day's date, so an old level or day must never be dealt afresh.*
 
 A saved best is damaged unless it's a whole number that's at least its drawer's fewest moves. A
 damaged one counts as never won, costs no other, and is replaced by the next win. *Of two sound
 entries for one drawer, the better counts.* If the text can't be read at all, the page starts from no
 bests, and the next win sets that text aside under "progress.unread".
+
+One game is kept for each drawer, numbered or daily, after every move, Undo, Redo and Restart.
+
+- Opening the drawer by any route shows that game as it stood, at rest and without sound. Undo takes
+  back its moves one at a time, up to the usual limit. Redo starts empty, and a Restart from before
+  the opening can't be undone.
+- A leaked game is kept, with its chains. A won game isn't, and opening a drawer never earns a best.
+- A tab never changes the game on another tab's screen, or what's kept for another drawer. If two
+  play the same drawer, the last change is the one kept.
+- If a kept game can't be read, has a move that the rules refuse, or is a win, its drawer starts
+  afresh. That costs no best and no other game.
+- If storage is full, play goes on. *A game that couldn't be saved next opens afresh, since an
+  earlier state of it isn't the game that was left. Nothing is said, and each change tries again.*
 
 ## What's proved
 
