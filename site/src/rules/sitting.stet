@@ -14,6 +14,31 @@ pub fn Sitting.new(level: Level) -> Sitting {
   Sitting { game: Game(level), history: undo.History<List<Move>>.new() }
 }
 
+// Takes up the game that these moves make. It starts afresh if the rules refuse one, or if they
+// win.
+pub fn Sitting.resume(level: Level, moves: [Move]) -> Sitting {
+  claim identical(result.game.level, level) and not result.can_redo()
+
+  // Any game but a win comes back as the very game that was left.
+  claim every left: Game {
+    if identical(left.level, level) and left.moves == moves and left.outcome() != :won {
+      identical(result.game, left)
+    }
+  } by {
+    same_moves_same_game(result.game, left)
+  }
+
+  // Nothing else does: no win, and no game with some of its moves left out.
+  claim identical(result, Sitting(level))
+    or (result.game.moves == moves and result.game.outcome() != :won)
+
+  game = Game.replay(level, moves)
+  if game.moves != moves or game.outcome() == :won { return Sitting(level) }
+  var history = undo.History<List<Move>>.new()
+  for count in max(moves.size - history.max_steps, 0)..moves.size { history.record(moves[..count]) }
+  Sitting { game, history }
+}
+
 pub fn Sitting.can_undo(self) -> Bool { @history.can_undo() }
 
 pub fn Sitting.can_redo(self) -> Bool { @history.can_redo() }

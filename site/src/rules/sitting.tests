@@ -2,7 +2,7 @@ import ./drawer { column, row }
 import ./helpers { level_of }
 
 // Few enough slides that games are often won, lost and refused. `round` is a full turn.
-type Step = right | left | down | round | undo | redo | restart
+type Step = right | left | down | round | undo | redo | restart | reopen
 type Steps = List<Step> where it.size <= 40
 
 table slide_of(step: Step) -> Move? {
@@ -38,6 +38,10 @@ test "any mix of slides, Undo, Redo and Restart leaves the game that a list of w
     } else if step == :redo {
       expect sitting.step_forward() == (at < games.size - 1)
       at = min(at + 1, games.size - 1)
+    } else if step == :reopen {
+      sitting = Sitting.resume(level, next.moves)
+      at = if next.outcome() == :won { 0 } else { next.moves.size }
+      games = List.filled_by(at + 1, count => Game.replay(level, next.moves[..count]))
     }
 
     expect sitting.game == games[at] and sitting.undos_left() == at
@@ -61,4 +65,21 @@ test "Undo goes back 1,000 steps, and Redo comes all the way forward again" {
   expect sitting.game.moves == [row(0, 2), row(0, 3), row(0, 1), row(0, 2), row(0, 3)]
   for _ in 0..1000 { expect sitting.step_forward() }
   expect not sitting.can_redo() and sitting.game == latest
+}
+
+test "a long game comes back whole, and Undo takes back its last 1,000 moves" {
+  count = each(999, 1000, 1001, 1200)
+  moves = List.filled_by(count, i => row(0, i % 3 + 1))
+  var sitting = Sitting.resume(level_of(["ada . . ."], "ada party", "bea party", ""), moves)
+  expect sitting.game.moves == moves and sitting.undos_left() == min(count, 1000)
+  expect sitting.step_back() and sitting.game.moves == moves[..count - 1]
+}
+
+test "moves that the rules refuse, or that win, start afresh" {
+  level = level_of(["ada . .", ". . bea", "pip . ."], "ada party", "bea party", "pip party")
+  (quiet, win, leak) = (column(1, 1), row(0, 2), row(1, 1))
+  (second, third) =
+    each((row(8, 1), quiet), (row(0, 3), quiet), (quiet, win), (win, quiet), (leak, quiet))
+  sitting = Sitting.resume(level, [quiet, second, third])
+  expect sitting.game == Game(level) and not sitting.can_undo()
 }
