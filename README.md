@@ -89,9 +89,14 @@ site/src/rules, unless another folder is named.
   replaying a game's first moves gives it as it stood then. Restart leaves no moves. An Undo right
   after a move or a Restart gives back the very game from before it, and so does a Redo right after
   an Undo. (game.stet, sitting.stet)
+- **A game comes back as it was left.** Resuming from the moves of any game but a win gives that very
+  game, with the same drawers and the same record of talk, and nothing to redo. Any other moves give
+  a fresh start, so no win comes back. That storage gives back the moves that were made is only
+  tested. (sitting.stet)
 - **A best is a win.** The rule for bests changes one only for a won game, only under the name that
-  it's given, and never for the worse. Nothing writes to storage but the saving of a win and the
-  sound switch. That saving a win goes by the rule is only tested. (bests.stet, ../app.stet)
+  it's given, and never for the worse. Nothing writes to storage but the saving of a win, the
+  keeping of a game and the sound switch. That saving a win goes by the rule, and that keeping a game
+  leaves the bests alone, are only tested. (bests.stet, ../app.stet)
 - **Damage costs no sound best.** Of the saved entries, no sound one is lost or made worse, and no
   damaged one counts. Reading the entries from the saved text, and looking up each drawer's fewest
   moves, are only tested. (bests.stet)
@@ -126,7 +131,9 @@ site/src/rules, unless another folder is named.
   rumor is to have heard it in the record, and the count to beat. Those are definitions that the
   claims share with the code. Also that the plan lists rumors in their table's order.
 - Which game a longer run of Undo and Redo comes to, which is compared with a list of whole games,
-  and the limit of 1,000 steps.
+  and the limit of 1,000 steps. That goes for Undo in a resumed game too.
+- That each change of a game is kept under its own drawer's name, and that a damaged or unsaved game
+  costs nothing else.
 - That following the hints wins when they say that it will.
 - That a junk drawer has no needless goal, and that each day gets its own and not the spare.
 - All that the page shows and does, including that it hands the rules the right moves, and saves
@@ -142,7 +149,7 @@ site/src/rules, unless another folder is named.
 | rules/ | The game, Undo, bests and the solver, with their claims, and no vars or views |
 | rules/proofs/ | The lemmas, which a reader of the claims can skip |
 | levels/ | The four chapters, and the dealer of the junk drawer |
-| state/ | How a sitting is shown, the hand that moves, the pace of the talk, progress and sound |
+| state/ | How a sitting is shown, the hand that moves, the pace of the talk, progress, kept games and sound |
 | views/ | The drawing and the panels, each with its style sheet |
 
 The page uses Stet's look, icons, dialog, shortcuts and undo. It leaves extra/sortable, which moves

@@ -5,6 +5,7 @@ import time
 import ./levels/chapters { chapter_of, levels }
 import ./levels/daily
 import ./state/calendar
+import ./state/kept_games
 import ./state/progress
 import ./state/sound
 import ./views/play { Play }
@@ -12,8 +13,8 @@ import ./views/win { Onward }
 
 const config = site.Config { base: "./" }
 
-// Whatever handler is added, only these two write to storage. What they write is only tested.
-claim never uses Storage.set except [progress.record_win, sound.toggle]
+// Whatever handler is added, only these three write to storage. What they write is only tested.
+claim never uses Storage.set except [kept_games.keep, progress.record_win, sound.toggle]
 
 view Page() {
   // This is read only once, so that winning a level doesn't whisk it away.

@@ -1,4 +1,5 @@
 // Where everyone lies, and how a move shifts them. Nothing here knows about rumors.
+import json { Json }
 import ./cutlery { Utensil }
 
 pub data Spot { row: Int, column: Int }
@@ -10,6 +11,7 @@ pub data Line { axis: Axis, index: Int }
 
 // A positive distance slides a row to the right, or a column down.
 pub data Move { line: Line, distance: Int }
+pub Move is Json
 
 pub fn row(index: Int, distance: Int) -> Move {
   Move { line: Line { axis: :row, index }, distance }
@@ -88,8 +90,6 @@ pub fn Spot.move_to(self, other: Spot) -> Move? {
 }
 
 pub fn Line.holds(self, spot: Spot) -> Bool { spot.line(@axis) == self }
-
-pub fn Move.reversed(self) -> Move { Move { line: @line, distance: -@distance } }
 
 // Whether the move takes its line all the way round, or nowhere.
 pub fn Drawer.is_full_turn(self, move: Move) -> Bool {

@@ -15,7 +15,7 @@ test "a column wraps at its ends" {
 
 test "sliding back undoes a slide" (axis: Axis, index: u8, distance: i8) {
   move = Move { line: Line { axis, index: index % 4 }, distance }
-  expect sample.after(move).after(move.reversed()) == sample
+  expect sample.after(move).after(Move { ..move, distance: -move.distance }) == sample
 }
 
 test "a row and a column go all the way round in different distances" {

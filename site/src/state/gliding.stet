@@ -22,10 +22,10 @@ pub helper slip() {
 
   pub fn let_go() { @target = 0.0 }
 
-  // The move has been made, so the line glides from where it was drawn to where it now rests.
-  pub fn absorb(move: Move) {
+  // The move has been made or undone, so the line glides from where it was drawn to where it rests.
+  pub fn absorb(move: Move, is_undone: Bool = false) {
     glide_to(move)
-    @offset -= F64(move.distance)
+    @offset += if is_undone { F64(move.distance) } else { -F64(move.distance) }
     let_go()
   }
 

@@ -9,8 +9,8 @@ import ../views/scene { Scene }
 import ./playback { playback }
 import ./gliding { slip }
 
-pub helper session(level: Level, motion: slip, on.win: Game) {
-  var sitting = Sitting(level)
+pub helper session(level: Level, kept_moves: [Move], motion: slip, on.change: Game, on.win: Game) {
+  var sitting = Sitting.resume(level, kept_moves)
 
   pub live game = @sitting.game
   live moves = @game.moves
@@ -35,24 +35,24 @@ pub helper session(level: Level, motion: slip, on.win: Game) {
     if not @game.allows(move) { return motion.let_go() }
     before = copy @moves
     @sitting.play(move)
-    show_change(before)
+    after_step(before)
     if @game.outcome() == :won { on.win(@game) }
   }
 
   pub fn step_back() {
     before = copy @moves
-    if @sitting.step_back() { show_change(before) }
+    if @sitting.step_back() { after_step(before) }
   }
 
   pub fn step_forward() {
     before = copy @moves
-    if @sitting.step_forward() { show_change(before) }
+    if @sitting.step_forward() { after_step(before) }
   }
 
   pub fn start_over() {
     before = copy @moves
     @sitting.start_over()
-    show_change(before)
+    after_step(before)
   }
 
   // Asking for the same link again goes back to the present.
@@ -62,6 +62,11 @@ pub helper session(level: Level, motion: slip, on.win: Game) {
 
   pub fn ask_for_hint() { @hint = hint_for(@game, @sitting.undos_left()) }
 
+  fn after_step(before: [Move]) {
+    if @moves != before { on.change(@game) }
+    show_change(before)
+  }
+
   fn show_change(before: [Move]) {
     @recalled = none
     @hint = none
@@ -70,7 +75,7 @@ pub helper session(level: Level, motion: slip, on.win: Game) {
       motion.absorb(@moves[before.size])
       @talk.start()
     } else if before.size == @moves.size + 1 {
-      motion.absorb(before[@moves.size].reversed())
+      motion.absorb(before[@moves.size], is_undone: true)
     }
   }
 }

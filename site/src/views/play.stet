@@ -2,6 +2,7 @@
 import widgets/shortcuts
 import ../rules/level { Level }
 import ../state/hand { hand }
+import ../state/kept_games
 import ../state/progress
 import ../state/session { session }
 import ../state/gliding
@@ -16,8 +17,10 @@ import ./win { Onward, Win }
 import ./words { advice, news, recollection }
 
 pub view Play(level: Level, id: Str, number: Int?, caption: Str, onward: Onward) {
+  var kept_moves = kept_games.moves_of(id)
+
   live motion = gliding.slip()
-  live play = session(level, @motion, on.win: progress.record_win(id, value))
+  live play = session(level, @kept_moves, @motion, on.change: kept_games.keep(id, value), on.win: progress.record_win(id, value))
   live grip = hand(@play, @motion)
 
   live remark = if @play.hint is some(hint) {
