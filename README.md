@@ -7,7 +7,9 @@ levels, and a new "junk drawer" every day.
 Drag a row or a column, or tap a spot and then where it should go. With keys, the arrows move, Space
 picks up and lets go, and Escape puts back. Z undoes, Y redoes, R restarts and H gives a hint. When a
 secret leaks, the page names who carried it, and picking a face shows the drawer at that moment.
-If the page misses a mouse's release, the line goes back when the mouse next moves, and no move is made.
+Each of a leak's arrows has its rumor's color, and those between the same two utensils run side by
+side. If the page misses a mouse's release, the line goes back when the mouse next moves, and no move
+is made.
 
     stet run --watch    # serves the page on port 8080
     stet test           # needs Node 22.15 or later, and Chromium

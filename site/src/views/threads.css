@@ -1,11 +1,10 @@
-marker path { fill: #ff6b5e }
+marker path { fill: var(--rumor) }
 
 .thread {
   fill: none;
-  stroke: #ff6b5e;
+  stroke: var(--rumor);
   stroke-width: 5;
   stroke-linecap: round;
-  marker-end: url(#arrowhead);
   filter: drop-shadow(0 1px 1.5px rgb(0 0 0 / 0.8));
 }
 
