@@ -20,7 +20,13 @@ pub view Play(level: Level, id: Str, number: Int?, caption: Str, onward: Onward)
   var kept_moves = kept_games.moves_of(id)
 
   live motion = gliding.slip()
-  live play = session(level, @kept_moves, @motion, on.change: kept_games.keep(id, value), on.win: progress.record_win(id, value))
+  live play = session(
+    level,
+    @kept_moves,
+    @motion,
+    on.change: kept_games.keep(id, value),
+    on.win: progress.record_win(id, value),
+  )
   live grip = hand(@play, @motion)
 
   live remark = if @play.hint is some(hint) {
