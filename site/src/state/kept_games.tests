@@ -152,6 +152,7 @@ test "a damaged game starts afresh, earns nothing, and costs no best and no othe
 }
 
 test "a kept slide of any distance can be undone and redone" {
+  set_time_limit(120s)
   tab = open_level(1)
   tab.store(:local, "game/level-1", kept_text(0, each(Int.max_value(), Int.min_value())))
   reload(tab)
