@@ -136,12 +136,14 @@ site/src/rules, unless another folder is named.
   and the limit of 1,000 steps. That goes for Undo in a resumed game too.
 - That each change of a game is kept under its own drawer's name, and that a damaged or unsaved game
   costs nothing else.
-- That following the hints wins when they say that it will.
+- That a hinted slide is one that the rules allow, and that following the hints wins when they say
+  that it will.
 - That a junk drawer has no needless goal, and that each day gets its own and not the spare.
 - All that the page shows and does, including that it hands the rules the right moves, and saves
   every win, under the right level's name. Page tests read back the drawing, the plan, the chain and
   the scores, and try drags, fingers, taps, keys, interruptions, small screens, midnight, full
-  storage and two tabs. No test listens to the sound, and nobody has tried the page with a screen
+  storage, damaged saves and two tabs. A mouse's lost release is simulated, and an arrow's color is
+  read from its class. No test listens to the sound, and nobody has tried the page with a screen
   reader.
 
 ## The code
@@ -156,4 +158,5 @@ site/src/rules, unless another folder is named.
 
 The page uses Stet's look, icons, dialog, shortcuts and undo. It leaves extra/sortable, which moves
 one item to a new place and can't rotate a line, and extra/gestures, which is for panning and zooming
-with any number of fingers, where a drag here belongs to one finger and one line.
+with any number of fingers, where a drag here belongs to one finger and one line. Games are kept
+with plain Storage, since a slot follows other tabs, and records load only after the page opens.
