@@ -8,8 +8,8 @@ Drag a row or a column, or tap a spot and then where it should go. With keys, th
 picks up and lets go, and Escape puts back. Z undoes, Y redoes, R restarts and H gives a hint. When a
 secret leaks, the page names who carried it, and picking a face shows the drawer at that moment.
 Each of a leak's arrows has its rumor's color, and those between the same two utensils run side by
-side. If the page misses a mouse's release, the line goes back when the mouse next moves, and no move
-is made.
+side. They pass behind the names. If the page misses a mouse's release, the line goes back when the
+mouse next moves, and no move is made.
 
     stet run --watch    # serves the page on port 8080
     stet test           # needs Node 22.15 or later, and Chromium
@@ -40,7 +40,8 @@ The brief leaves some things open. What was decided here is in italics.
   by them earns its stars.
 - *A hint gives the next move of the level's solution. Once the player has left that, it gives a
   shortest way on if that takes up to three moves or still earns three stars. Otherwise it says how
-  far back the solution was left.* Just when Undo can't go back that far, it says to Restart.
+  far back the solution was left.* Just when Undo can't go back that far, it says to Restart. At a
+  dead end, it says that the game can't be won, and asks for what the dead end's card offers.
 
 Best results and the sound setting are kept in the browser. The junk drawer changes at the player's
 own midnight, and any date's opens from the address. *Bests and games are saved by a level's number or
@@ -63,6 +64,33 @@ One game is kept for each drawer, numbered or daily, after every move, Undo, Red
   afresh. That costs no best and no other game.
 - If storage is full, play goes on. *A game that couldn't be saved next opens afresh, since an
   earlier state of it isn't the game that was left. Nothing is said, and each change tries again.*
+- The menu shows how each kept game stands as the menu opens, for the 24 drawers and today's: its
+  count of moves, "dead end" or "leaked". A drawer that would open afresh shows none of these.
+
+### Dead ends
+
+A goal that isn't met yet is out of reach in two ways. *Only those in the drawer count.*
+
+- It's **buried** if no spoon knows its rumor, and no fork has it as its newest.
+- It's **tangled** if some spoon knows its rumor, but each one who does also knows something that the
+  goal's listener must never hear, while every fork has heard the rumor and none has it as its newest.
+
+A game that's neither won nor leaked is at a dead end if a goal is out of reach, or else if it's
+**cornered**, which is when every move leaks. Its spoiling move is the first after which it was at a
+dead end. **These rules miss a few lost games.** So a game with no card may be lost too, and going
+back to before the spoiling move doesn't always give one that can be won.
+
+- Once the move's talk has ended, a card and the line under the drawer say so. The card takes no
+  focus and scrolls nothing. *While a later move's talk is shown, they stay as they were.*
+- The card gives each goal that's out of reach now, in the plan's order, and why. *Goals are grouped
+  if they have the same rumor and the very same reason.* The plan and the badges mark those goals.
+- Picking the spoiling move shows the drawer just after it, and picking it again returns. *The marks
+  are then that moment's, and the card is still the present's. Taking hold of the drawer returns too,
+  so a move is never made on an earlier moment.*
+- A dead end isn't a loss, and changes no rumor, count, best or star. Play goes on, and a leak
+  replaces the card and its marks.
+- "Go back" is the same as the Undos that lead to just before the spoiling move. Just when Undo can't
+  go that far, the card offers Restart instead.
 
 ## What's proved
 
