@@ -92,7 +92,7 @@ fn some_of(kind: Kind, count: Size, edit rng: random.Rng) -> List<Utensil> {
   rng.sample(Utensil.all.filter(utensil => utensil.kind == kind and utensil != :pip), count)
 }
 
-// It's none at a dead end.
+// It's none if the talk runs dry.
 fn wander(edit rng: random.Rng) -> Game? {
   var game = Game(try deal(edit rng))
   for _ in 0..move_count { game = try spread_something(game, edit rng) }

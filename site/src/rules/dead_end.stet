@@ -1,0 +1,66 @@
+// When a game is at a dead end, and which move spoiled it.
+import ./drawer { Move }
+import ./game { Game, outcome_of }
+import ./reach { Obstacle, is_out_of_reach, lost_goals, obstacles }
+import ./talk { talk }
+import ./whispers { as_of }
+
+// It has no obstacles if the game is cornered.
+pub data DeadEnd { spoiling_move: Int, obstacles: List<Obstacle> }
+
+// Whether, after that many of the game's moves, every move that could come next would leak.
+pub spec fn is_cornered(game: Game, m: Int) -> Bool {
+  every move: Move {
+    if game.drawers[m].can_slide(move) {
+      outcome_of(game.level, talk(game.drawers[m].after(move), as_of(game.log, m), m + 1))
+        == :leaked
+    }
+  }
+}
+
+pub spec fn has_lost_goal(game: Game, m: Int) -> Bool {
+  any goal in game.level.must_learn { is_out_of_reach(game.level, as_of(game.log, m), goal) }
+}
+
+// Whether the game was at a dead end after that many moves.
+pub spec fn was_dead_end(game: Game, m: Int) -> Bool {
+  outcome_of(game.level, as_of(game.log, m)) == :playing
+    and (has_lost_goal(game, m) or is_cornered(game, m))
+}
+
+fn is_dead_end(game: Game, move_number: Int) -> Bool {
+  require 0 <= move_number <= game.moves.size
+  claim result == was_dead_end(game, move_number)
+
+  (level, drawer, log) = (game.level, game.drawers[move_number], as_of(game.log, move_number))
+  if outcome_of(level, log) != :playing { return false }
+  if not lost_goals(level, log).is_empty() { return true }
+  drawer.all_moves()
+    .all(move => outcome_of(level, talk(drawer.after(move), log, move_number + 1)) == :leaked)
+}
+
+// The dead end that the game was at after that move. Before the first move there's none, since no
+// level that can be won starts at one.
+pub fn dead_end_after(game: Game, move_number: Int) -> DeadEnd? {
+  require 0 <= move_number <= game.moves.size
+  claim terminates
+  claim (result is not none) == (move_number >= 1 and was_dead_end(game, move_number))
+  claim if result is some(found) {
+    1 <= found.spoiling_move <= move_number
+      and was_dead_end(game, found.spoiling_move)
+      and every m in 1..found.spoiling_move { not was_dead_end(game, m) }
+  }
+
+  if move_number == 0 or not is_dead_end(game, move_number) { return none }
+
+  // A dead end lasts, so its start can be found by halving, however long the game is.
+  var alive = 0, spoiled = move_number
+  while spoiled - alive > 1 {
+    middle = alive + (spoiled - alive) / 2
+    if is_dead_end(game, middle) { spoiled = middle } else { alive = middle }
+  }
+
+  DeadEnd { spoiling_move: spoiled, obstacles: obstacles(game.level, as_of(game.log, move_number)) }
+}
+
+pub fn dead_end_of(game: Game) -> DeadEnd? { dead_end_after(game, game.moves.size) }
