@@ -5,7 +5,12 @@ import ./drawer { Move }
 import ./game { Game, same_moves_same_game }
 import ./level { Level }
 
-pub type Sitting { pub readonly game: Game, history: undo.History<List<Move>> }
+pub type Sitting {
+  pub readonly game: Game,
+  history: undo.History<List<Move>>,
+  // How many times in a row Undo would work, which the history doesn't say.
+  pub readonly undos_left: Int = 0,
+}
   claim @history.max_steps >= 1
 
 pub fn Sitting.new(level: Level) -> Sitting {
@@ -36,18 +41,16 @@ pub fn Sitting.resume(level: Level, moves: [Move]) -> Sitting {
   if game.moves != moves or game.outcome() == :won { return Sitting(level) }
   var history = undo.History<List<Move>>.new()
   for count in max(moves.size - history.max_steps, 0)..moves.size { history.record(moves[..count]) }
-  Sitting { game, history }
+  Sitting { game, history, undos_left: min(moves.size, history.max_steps) }
 }
 
 pub fn Sitting.can_undo(self) -> Bool { @history.can_undo() }
 
 pub fn Sitting.can_redo(self) -> Bool { @history.can_redo() }
 
-// How many times in a row Undo would work. The history doesn't say, so this tries it on a copy.
-pub fn Sitting.undos_left(self) -> Int {
-  var history = copy @history, moves = copy @game.moves, count = 0
-  while history.undo(edit moves) { count += 1 }
-  count
+fn Sitting.record_step(edit self) {
+  @history.record(@game.moves)
+  @undos_left = min(@undos_left + 1, @history.max_steps)
 }
 
 pub fn Sitting.play(edit self, move: Move) {
@@ -59,7 +62,7 @@ pub fn Sitting.play(edit self, move: Move) {
   }
 
   if not @game.allows(move) { return }
-  @history.record(@game.moves)
+  @record_step()
   @game.play(move)
 }
 
@@ -69,17 +72,22 @@ pub fn Sitting.start_over(edit self) {
   claim if old @game.moves.is_empty() { identical(self, old self) }
 
   if @game.moves.is_empty() { return }
-  @history.record(@game.moves)
+  @record_step()
   @game = Game(@game.level)
 }
 
-// Returns false if there's nothing to undo.
-pub fn Sitting.step_back(edit self) -> Bool {
+// It's the same as that many Undos, but replays the game only once. Returns false if there's
+// nothing to undo.
+pub fn Sitting.step_back(edit self, count: Int = 1) -> Bool {
+  require count >= 1
   claim identical(@game.level, old @game.level)
   claim result == old @can_undo() and (result or identical(@game, old @game))
 
   var moves = copy @game.moves
   if not @history.undo(edit moves) { return false }
+  var undone = 1
+  while undone < count and @history.undo(edit moves) { undone += 1 }
+  @undos_left -= undone
   @game = Game.replay(@game.level, moves)
   true
 }
@@ -91,6 +99,7 @@ pub fn Sitting.step_forward(edit self) -> Bool {
 
   var moves = copy @game.moves
   if not @history.redo(edit moves) { return false }
+  @undos_left += 1
   @game = Game.replay(@game.level, moves)
   true
 }

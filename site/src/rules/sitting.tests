@@ -2,7 +2,7 @@ import ./drawer { column, row }
 import ./helpers { level_of }
 
 // Few enough slides that games are often won, lost and refused. `round` is a full turn.
-type Step = right | left | down | round | undo | redo | restart | reopen
+type Step = right | left | down | round | undo | undo_three | redo | restart | reopen
 type Steps = List<Step> where it.size <= 40
 
 table slide_of(step: Step) -> Move? {
@@ -35,6 +35,9 @@ test "any mix of slides, Undo, Redo and Restart leaves the game that a list of w
     } else if step == :undo {
       expect sitting.step_back() == (at > 0)
       at = max(at - 1, 0)
+    } else if step == :undo_three {
+      expect sitting.step_back(count: 3) == (at > 0)
+      at = max(at - 3, 0)
     } else if step == :redo {
       expect sitting.step_forward() == (at < games.size - 1)
       at = min(at + 1, games.size - 1)
@@ -44,7 +47,7 @@ test "any mix of slides, Undo, Redo and Restart leaves the game that a list of w
       games = List.filled_by(at + 1, count => Game.replay(level, next.moves[..count]))
     }
 
-    expect sitting.game == games[at] and sitting.undos_left() == at
+    expect sitting.game == games[at] and sitting.undos_left == at
     expect sitting.can_undo() == (at > 0) and sitting.can_redo() == (at < games.size - 1)
   }
 }
@@ -59,20 +62,30 @@ test "Undo goes back 1,000 steps, and Redo comes all the way forward again" {
   }
 
   latest = copy sitting.game
-  expect sitting.undos_left() == 1000
+  expect sitting.undos_left == 1000
   for _ in 0..1000 { expect sitting.step_back() }
-  expect not sitting.can_undo()
+  expect not sitting.can_undo() and sitting.undos_left == 0
   expect sitting.game.moves == [row(0, 2), row(0, 3), row(0, 1), row(0, 2), row(0, 3)]
   for _ in 0..1000 { expect sitting.step_forward() }
-  expect not sitting.can_redo() and sitting.game == latest
+  expect not sitting.can_redo() and sitting.game == latest and sitting.undos_left == 1000
 }
 
 test "a long game comes back whole, and Undo takes back its last 1,000 moves" {
   count = each(999, 1000, 1001, 1200)
   moves = List.filled_by(count, i => row(0, i % 3 + 1))
   var sitting = Sitting.resume(level_of(["ada . . ."], "ada party", "bea party", ""), moves)
-  expect sitting.game.moves == moves and sitting.undos_left() == min(count, 1000)
+  expect sitting.game.moves == moves and sitting.undos_left == min(count, 1000)
   expect sitting.step_back() and sitting.game.moves == moves[..count - 1]
+}
+
+test "many steps back at once leave the very sitting that as many Undos do" {
+  moves = List.filled_by(30, i => row(0, i % 3 + 1))
+  var at_once = Sitting.resume(level_of(["ada . . ."], "ada party", "bea party", ""), moves)
+  var one_by_one = copy at_once
+  count = each(1, 2, 29, 30, 31)
+  _ = at_once.step_back(count: count)
+  for _ in 0..count { _ = one_by_one.step_back() }
+  expect at_once == one_by_one
 }
 
 test "moves that the rules refuse, or that win, start afresh" {

@@ -60,7 +60,7 @@ pub helper session(level: Level, kept_moves: [Move], motion: slip, on.change: Ga
     @recalled = if @recalled == link { none } else { link }
   }
 
-  pub fn ask_for_hint() { @hint = hint_for(@game, @sitting.undos_left()) }
+  pub fn ask_for_hint() { @hint = hint_for(@game, @sitting.undos_left) }
 
   fn after_step(before: [Move]) {
     if @moves != before { on.change(@game) }
