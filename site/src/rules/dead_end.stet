@@ -8,6 +8,8 @@ import ./whispers { as_of }
 // It has no obstacles if the game is cornered.
 pub data DeadEnd { spoiling_move: Int, obstacles: List<Obstacle> }
 
+pub type WayBack = undo(count: Int) | start_over
+
 // Whether, after that many of the game's moves, every move that could come next would leak.
 pub spec fn is_cornered(game: Game, m: Int) -> Bool {
   every move: Move {
@@ -64,3 +66,12 @@ pub fn dead_end_after(game: Game, move_number: Int) -> DeadEnd? {
 }
 
 pub fn dead_end_of(game: Game) -> DeadEnd? { dead_end_after(game, game.moves.size) }
+
+// How to get to just before the spoiling move, from a game of that many moves.
+pub fn DeadEnd.way_back(self, move_count: Int, undos_left: Int) -> WayBack {
+  claim if result is :undo(count) { move_count - count == @spoiling_move - 1 and count <= undos_left }
+  claim (result is :start_over) == (move_count - undos_left >= @spoiling_move)
+
+  count = move_count - @spoiling_move + 1
+  if count <= undos_left { :undo(count) } else { :start_over }
+}

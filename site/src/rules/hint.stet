@@ -1,3 +1,4 @@
+import ./dead_end { WayBack, dead_end_of, was_dead_end }
 import ./drawer { Move }
 import ./game { Game, leads_to }
 import ./solver { shortest_win }
@@ -7,7 +8,11 @@ import ./solver { shortest_win }
 const usual_depth = 3
 
 // A way to win from here, or else how to get back to one.
-pub type Hint = slide(move: Move, moves_left: Int) | go_back(count: Int) | start_over
+pub type Hint =
+  | slide(move: Move, moves_left: Int)
+  | go_back(count: Int)
+  | start_over
+  | dead_end(WayBack)
 
 pub fn hint_for(game: Game, undos_left: Int) -> Hint? {
   claim (result is none) == (game.outcome() != :playing)
@@ -26,7 +31,32 @@ pub fn hint_for(game: Game, undos_left: Int) -> Hint? {
     }
   }
 
+  // At a dead end, and nowhere else, it says that the game can't be won, which is true.
+  claim (result is some(:dead_end(_)))
+    == (game.moves.size >= 1 and was_dead_end(game, game.moves.size))
+  claim if result is some(:dead_end(_)) {
+    every later: Game {
+      if leads_to(game, later) { later.outcome() != :won }
+    }
+  }
+
+  // It then asks for the Undos that take back the spoiling move and no more, or for a Restart if
+  // the last Undo would still leave a dead end.
+  claim if result is some(:dead_end(:undo(count))) {
+    1 <= count <= min(undos_left, game.moves.size)
+      and was_dead_end(game, game.moves.size - count + 1)
+      and every m in 1..=game.moves.size - count { not was_dead_end(game, m) }
+  }
+
+  claim if result is some(:dead_end(:start_over)) {
+    any m in 1..=game.moves.size { m <= game.moves.size - undos_left and was_dead_end(game, m) }
+  }
+
   if game.outcome() != :playing { return none }
+  if dead_end_of(game) is some(found) {
+    return :dead_end(found.way_back(game.moves.size, undos_left))
+  }
+
   solution = game.level.solution
   on_track = moves_on_track(game)
   if on_track == game.moves.size { return :slide(solution[on_track], solution.size - on_track) }

@@ -18,6 +18,10 @@ test "after any wandering, following the hints wins when they say that it will" 
   var game = Game(level)
   for move in rng.sample(level.drawer.all_moves(), rng.below(4)) { game.play(move) }
   if game.outcome() != :playing { return }
+  if hint_for(game, game.moves.size) is some(:dead_end(:undo(count))) {
+    game = Game.replay(level, game.moves[..game.moves.size - count])
+  }
+
   if hint_for(game, game.moves.size) is some(:go_back(count)) {
     game = Game.replay(level, game.moves[..game.moves.size - count])
   }
@@ -39,7 +43,15 @@ test "a first move that's as good as the solution's is followed up, in a five-mo
 }
 
 test "Undo has only to reach where the solution was left, and isn't needed for a way on" {
-  game = Game.replay(levels[4], [row(2, 2), column(3, 1), row(2, 1)])
+  game = Game.replay(levels[4], [row(2, 2), column(3, 1), column(3, -1)])
   expect hint_for(game, 2) == :go_back(2) and hint_for(game, 1) == :start_over
   expect hint_for(Game.replay(levels[0], [row(0, 1)]), 0) is some(:slide(_, 1))
+}
+
+test "at a dead end, Undo has only to take back the spoiling move" {
+  game = Game.replay(levels[4], [row(2, 2), column(3, 1), row(2, 1)])
+  expect hint_for(game, each(1, 2, 3)) == :dead_end(:undo(1))
+  expect hint_for(game, 0) == :dead_end(:start_over)
+  cornered = Game.replay(levels[20], [row(0, 1), row(2, -1), column(1, 2)])
+  expect hint_for(cornered, 3) == :dead_end(:undo(1))
 }

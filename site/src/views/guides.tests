@@ -25,7 +25,7 @@ test "a hint says how far to go back from a dead end" {
   drag(tab, column(3, 1))
   drag(tab, column(0, 1))
   tab.click("Hint")
-  expect tab.texts(css("#news")) == ["There’s no quick way from here. Undo 2 moves and ask again."]
+  expect tab.texts(css("#news")) == ["This game can’t be won. Undo 2 moves and ask again."]
   expect tab.count(css(".suggestion")) == 0
 }
 
@@ -35,7 +35,9 @@ test "a hint says to Restart just when Undo can't go back far enough" {
   tab = open_level(5)
   tab.click("Turn sound off")
   tab.focus(css("#board"))
-  for key in "down space right space right {"space down space ".repeat(999)} h".words() {
+
+  // The first slide leaves the solution for no dead end, and the rest are of an empty column.
+  for key in "down space right right space {"space down space ".repeat(999)} h".words() {
     tab.press(key)
   }
 

@@ -61,6 +61,9 @@ pub fn advice(hint: Hint) -> Text {
     :go_back(count) =>
       "There’s no quick way from here. Undo {count.with_noun("move", "moves")} and ask again."
     :start_over => "There’s no quick way from here. Restart and ask again."
+    :dead_end(:undo(count)) =>
+      "This game can’t be won. Undo {count.with_noun("move", "moves")} and ask again."
+    :dead_end(:start_over) => "This game can’t be won. Restart and ask again."
     :slide(move, moves_left) => {
       line = "{move.line.axis.name} {move.line.index + 1}"
       way = "{direction(move.line.axis, move.distance > 0)} by {move.distance.abs()}"
