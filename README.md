@@ -81,7 +81,8 @@ dead end. **These rules miss a few lost games.** So a game with no card may be l
 back to before the spoiling move doesn't always give one that can be won.
 
 - Once the move's talk has ended, a card and the line under the drawer say so. The card takes no
-  focus and scrolls nothing. *While a later move's talk is shown, they stay as they were.*
+  focus and scrolls nothing. *While a later move's talk is shown, they stay as they were, unless it
+  leaks.*
 - The card gives each goal that's out of reach now, in the plan's order, and why. *Goals are grouped
   if they have the same rumor and the very same reason.* The plan and the badges mark those goals.
 - Picking the spoiling move shows the drawer just after it, and picking it again returns. *The marks

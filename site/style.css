@@ -11,6 +11,7 @@
   --rule: light-dark(#e6d8bd, #453c33);
   --good: light-dark(#176b4a, #7fdcb0);
   --bad: light-dark(#b3261e, #ff9d94);
+  --caution: light-dark(#85560a, #ecc477);
   --gold: #f2b632;
   --felt: #1d5750;
   --ink: #33262b;
@@ -41,7 +42,7 @@ p {
   }
 }
 
-/* The card that ends a game, whether it was won or lost. */
+/* The card for a win, a leak or a dead end. */
 .verdict {
   padding: 0.9rem 1rem;
   border-radius: var(--radius);

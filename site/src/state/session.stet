@@ -1,4 +1,5 @@
 // One sitting at a level, and how its changes are shown.
+import ../rules/dead_end { dead_end_after }
 import ../rules/drawer { Move }
 import ../rules/game { Game }
 import ../rules/hint { Hint, hint_for }
@@ -21,6 +22,12 @@ pub helper session(level: Level, kept_moves: [Move], motion: slip, on.change: Ga
 
   pub var hint: Hint? = none
 
+  // What comes of a move is held back until its talk has been shown.
+  live moves_shown = if @talk.is_over { @moves.size } else { @moves.size - 1 }
+
+  pub live dead_end = if @game.outcome() == :playing { dead_end_after(@game, @moves_shown) } else { none }
+  pub live way_back = @dead_end?.way_back(@moves.size, @sitting.undos_left)
+
   pub live scene = if @talk.is_over {
     Scene.at_rest(@game, @recalled?.move_number else @moves.size)
   } else {
@@ -39,9 +46,9 @@ pub helper session(level: Level, kept_moves: [Move], motion: slip, on.change: Ga
     if @game.outcome() == :won { on.win(@game) }
   }
 
-  pub fn step_back() {
+  pub fn step_back(count: Int = 1) {
     before = copy @moves
-    if @sitting.step_back() { after_step(before) }
+    if @sitting.step_back(count: count) { after_step(before) }
   }
 
   pub fn step_forward() {

@@ -26,8 +26,9 @@ test "the plan and the news follow what's heard" {
   expect tab.texts(css("#plan-cake .heard b")) == ["Cleo"]
   expect tab.count(css("#plan-party .heard")) == 0
   drag(tab, row(2, 2))
-  expect tab.texts(css("#news"))
-    == ["Cleo and Bea heard about the party. Ada heard about the cake."]
+  expect tab.texts(css("#news")) == [
+    "Cleo and Bea heard about the party. Ada heard about the cake. It’s a dead end since move 3.",
+  ]
   expect tab.texts(css("#told")) == ["2 of 3 told"]
 }
 

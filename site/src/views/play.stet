@@ -9,6 +9,7 @@ import ../state/gliding
 import ./board { Board }
 import ./commands { commands }
 import ./controls { Controls }
+import ./dead_end { DeadEndCard }
 import ./leak { Leak }
 import ./masthead { Masthead }
 import ./plan { Plan }
@@ -33,6 +34,8 @@ pub view Play(level: Level, id: Str, number: Int?, caption: Str, onward: Onward)
     advice(hint)
   } else if @play.recalled is some(link) {
     recollection(link)
+  } else if @play.dead_end is some(found) {
+    "{news(@play.game)} It’s a dead end since move {found.spoiling_move}."
   } else {
     news(@play.game)
   }
@@ -70,6 +73,7 @@ pub view Play(level: Level, id: Str, number: Int?, caption: Str, onward: Onward)
         <Controls play={@play} best={progress.best(id)}/>
         if @play.scene.outcome == :won { <Win game={@play.game} onward={onward}/> }
         if @play.scene.outcome == :leaked { <Leak play={@play}/> }
+        if @play.dead_end is some(found) { <DeadEndCard play={@play} dead_end={found}/> }
         <Plan scene={@play.scene}/>
         if @play.scene.outcome == :playing { <Reminders drawer={level.drawer}/> }
       </div>

@@ -1,9 +1,10 @@
 // The sentences that the page says about a game.
-import ../rules/cutlery { Rumor }
+import ../rules/cutlery { Rumor, Utensil }
 import ../rules/drawer { Axis, Spot }
 import ../rules/game { Game }
 import ../rules/hint { Hint }
 import ../rules/level { Fact }
+import ../rules/reach { Cover, Obstacle, Slip }
 import ../rules/whispers { Whisper }
 import ./scene { Scene }
 
@@ -37,6 +38,40 @@ pub fn recollection(link: Whisper) -> Text {
   }
 
   "On move {link.move_number}, {how}."
+}
+
+fn names_of(utensils: [Utensil]) -> Text { listed(utensils.map(utensil => "{utensil.called}")) }
+
+pub fn headline(obstacle: Obstacle) -> Text {
+  how = if obstacle.reason is :buried(_) { "buried" } else { "tangled" }
+  "{obstacle.rumor.title} is {how} for {names_of(obstacle.listeners)}."
+}
+
+pub fn explanation(obstacle: Obstacle) -> Text {
+  sentences: List<Text> = match obstacle.reason {
+    :buried(covers) => ["No spoon knows it."] + covers.map(cover => covering(cover))
+    :tangled(slips) => slipping(slips)
+  }
+
+  sentences.join(" ")
+}
+
+fn covering(cover: Cover) -> Text {
+  whose = if cover.fork == :fitz { "his" } else { "her" }
+  "{cover.fork.called} has heard it, but {whose} newest is the {cover.newest.name}."
+}
+
+// Spoons who would let slip the very same things share a sentence.
+fn slipping(slips: [Slip]) -> List<Text> {
+  var spoons_by_rumors = Map<List<Rumor>, List<Utensil>>()
+  for slip in slips {
+    spoons_by_rumors.get_or_insert(slip.rumors, []).push(slip.spoon)
+  }
+
+  spoons_by_rumors.map((rumors, spoons) => {
+    would = if spoons.size == 1 { "would" } else { "would each" }
+    "{names_of(spoons)} {would} let slip {listed(rumors.map(rumor => "the {rumor.name}"))}."
+  })
 }
 
 // What's at a spot, for someone who can't see the drawing.

@@ -1,0 +1,13 @@
+.verdict.dead-end {
+  --tone: var(--caution);
+  --token-size: 1.7rem;
+  box-shadow: 0 0 0 1px color-mix(in srgb, var(--tone) 55%, transparent);
+  animation: fade-in 0.4s;
+}
+
+p { display: flex; gap: 0.5rem; margin-top: 0.45rem; line-height: 1.4 }
+footer { margin-top: 0.6rem }
+
+@keyframes fade-in {
+  from { opacity: 0 }
+}

@@ -1,0 +1,123 @@
+import test_tabs { BrowserTab, css, wait }
+import ../helpers { drag, drawn, move_count, open_level }
+import ../rules/drawer { Move, column, row }
+
+with test_tabs
+
+const gus_is_tangled =
+  "The party is tangled for Gus. Ada, Bea and Cleo would each let slip the cake."
+
+fn played(number: Int, moves: [Move]) -> BrowserTab {
+  tab = open_level(number)
+  for move in moves { drag(tab, move) }
+  tab
+}
+
+// The card's reasons, and then its spoiling move. It's empty if there's no card.
+fn card(tab: BrowserTab) -> List<Text> { tab.texts(css(".dead-end p, #spoiling-move")) }
+
+fn remark(tab: BrowserTab) -> Text { tab.texts(css("#news")).join("") }
+
+fn click(tab: BrowserTab, label: Str) {
+  tab.click(label)
+  wait(3s)
+}
+
+test "a dead end lasts through more moves, gives way to a leak, and is left by Go back" {
+  set_time_limit(120s)
+  tab = played(5, [row(1, 1)])
+  expect card(tab) == [gus_is_tangled, "Since move 1"]
+  expect remark(tab).ends_with("the cake. It’s a dead end since move 1.")
+  for _ in 0..2 { drag(tab, column(2, 1)) }
+  expect move_count(tab) == "3" and card(tab) == [gus_is_tangled, "Since move 1"]
+  drag(tab, row(0, 1))
+  expect tab.count(css(".leak")) == 1 and card(tab).is_empty()
+  expect not remark(tab).contains("dead end")
+  click(tab, "Undo")
+  expect card(tab) == [gus_is_tangled, "Since move 1"]
+  click(tab, "Go back")
+  expect move_count(tab) == "0" and card(tab).is_empty() and tab.is_focused(css("#board"))
+  click(tab, "Redo")
+  expect move_count(tab) == "1" and card(tab) == [gus_is_tangled, "Since move 1"]
+  for _ in 0..2 { click(tab, "Redo") }
+  expect move_count(tab) == "3" and tab.count(css("#best")) == 0
+}
+
+test "the hint and Go back take back just the spoiling move, and that game is kept" {
+  set_time_limit(120s)
+  tab = played(5, [row(1, 2), column(0, 1)])
+  expect card(tab).is_empty()
+  drag(tab, column(3, 1))
+  expect card(tab)
+    == ["The party is tangled for Gus. Ada and Bea would each let slip the cake.", "Since move 3"]
+  tab.click("Hint")
+  expect remark(tab) == "This game can’t be won. Undo 1 move and ask again."
+  tab.click("Go back")
+  tab.reload()
+  tab.click("Hint")
+  expect move_count(tab) == "2" and remark(tab).starts_with("Slide row 3 left by 1,")
+}
+
+test "a cornered game's card says that every move leaks" {
+  tab = played(21, [row(0, 1), row(2, -1), column(1, 2)])
+  expect drawn(tab) == "cleo edie flo . / . fern pip . / . kit . ada / . kay . bea"
+  expect card(tab) == ["You’re cornered: every move leaks.", "Since move 3"]
+  click(tab, "Go back")
+  expect move_count(tab) == "2" and card(tab).is_empty()
+}
+
+test "the card offers Restart just when Undo can't go back far enough" {
+  set_time_limit(120s)
+  tab = open_level(5)
+  tab.click("Turn sound off")
+  tab.focus(css("#board"))
+  slides = each(999, 1000)
+  for key in "down space right space right {"space down space ".repeat(slides)} h".words() {
+    tab.press(key)
+  }
+
+  wait(3s)
+  expect card(tab) == [gus_is_tangled, "Since move 1"]
+  (offer, advice) = if slides == 999 {
+    ("Go back", "Undo 1,000 moves")
+  } else {
+    ("Restart", "Restart")
+  }
+
+  expect tab.texts(css("#way-back")) == [offer]
+  expect remark(tab) == "This game can’t be won. {advice} and ask again."
+  tab.click(css("#way-back"))
+  expect move_count(tab) == "0" and card(tab).is_empty()
+  expect tab.is_disabled("Redo") == (slides == 1000) and tab.is_disabled("Undo") == (slides == 999)
+}
+
+test "the card waits for the spoiling move's talk, and stays through a later move's unless it leaks" {
+  tab = open_level(5)
+  tab.focus(css("#board"))
+  for key in "down space right space".words() { tab.press(key) }
+  wait(500ms)
+  expect tab.count(css(".flight")) > 0 and card(tab).is_empty()
+  expect not remark(tab).contains("dead end")
+  wait(3s)
+  for key in "right space down space".words() { tab.press(key) }
+  expect move_count(tab) == "2" and card(tab) == [gus_is_tangled, "Since move 1"]
+  for key in "space down space space right space".words() { tab.press(key) }
+  expect remark(tab).contains("Pip") and not remark(tab).contains("dead end")
+  expect card(tab).is_empty() and tab.count(css(".leak")) == 0
+}
+
+test "on any screen, the card takes no focus, moves no drawer and fits" {
+  set_time_limit(120s)
+  (width, height) = each((320, 568), (667, 375), (844, 390), (1280, 600))
+  tab = open_level(23)
+  tab.resize(width, height)
+  tab.set_frame_rate(4)
+  tab.focus(css("#board"))
+  for key in "down down space right".words() { tab.press(key) }
+  wait(1s)
+  before = tab.bounding_box(css("#board"))
+  tab.press("space")
+  wait(3s)
+  expect card(tab).size == 2 and tab.is_focused(css("#board"))
+  expect tab.bounding_box(css("#board")) == before and not tab.overflows_horizontally(css("html"))
+}
