@@ -58,6 +58,9 @@ pub helper hand(play: session, motion: slip) {
     if is_from_held_mouse(event) { put_down() }
     if event.button != 0 or @press is not none or play.game.outcome() != :playing { return }
     if @pending is not none { put_down() }
+
+    // Play goes on at a dead end, so the hand mustn't seem to hold an earlier moment's line.
+    play.return_to_present()
     from = point_of(event, play.game.drawer())
     @press = Press {
       pointer: event.id,
@@ -152,6 +155,7 @@ pub helper hand(play: session, motion: slip) {
 
   fn pick_up_or_drop() {
     if play.game.outcome() != :playing { return }
+    play.return_to_present()
     if @pending is some(move) { make(move) } else { tap(@cursor) }
   }
 

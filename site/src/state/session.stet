@@ -10,6 +10,16 @@ import ../views/scene { Scene }
 import ./playback { playback }
 import ./gliding { slip }
 
+// A link of a leak's chain, or the move that led to a dead end.
+pub type Memory = link(Whisper) | spoiling(move_number: Int)
+
+fn Memory.move_number(self) -> Int {
+  match self {
+    :link(whisper) => whisper.move_number
+    :spoiling(move_number) => move_number
+  }
+}
+
 pub helper session(level: Level, kept_moves: [Move], motion: slip, on.change: Game, on.win: Game) {
   var sitting = Sitting.resume(level, kept_moves)
 
@@ -17,8 +27,8 @@ pub helper session(level: Level, kept_moves: [Move], motion: slip, on.change: Ga
   live moves = @game.moves
   live talk = playback(@game)
 
-  // A link of a leak's chain, whose move is shown in place of the latest.
-  pub var recalled: Whisper? = none
+  // Its move is shown in place of the latest.
+  pub var recalled: Memory? = none
 
   pub var hint: Hint? = none
 
@@ -29,7 +39,7 @@ pub helper session(level: Level, kept_moves: [Move], motion: slip, on.change: Ga
   pub live way_back = @dead_end?.way_back(@moves.size, @sitting.undos_left)
 
   pub live scene = if @talk.is_over {
-    Scene.at_rest(@game, @recalled?.move_number else @moves.size)
+    Scene.at_rest(@game, @recalled?.move_number() else @moves.size)
   } else {
     Scene.talking(@game, @talk.heard, @talk.in_flight)
   }
@@ -62,10 +72,14 @@ pub helper session(level: Level, kept_moves: [Move], motion: slip, on.change: Ga
     after_step(before)
   }
 
-  // Asking for the same link again goes back to the present.
-  pub fn recall(link: Whisper) {
-    @recalled = if @recalled == link { none } else { link }
+  // Asking for the same one again goes back to the present.
+  pub fn recall(memory: Memory) {
+    @talk.skip_to_end()
+    @hint = none
+    @recalled = if @recalled == memory { none } else { memory }
   }
+
+  pub fn return_to_present() { @recalled = none }
 
   pub fn ask_for_hint() { @hint = hint_for(@game, @sitting.undos_left) }
 

@@ -6,7 +6,9 @@
 }
 
 p { display: flex; gap: 0.5rem; margin-top: 0.45rem; line-height: 1.4 }
-footer { margin-top: 0.6rem }
+footer { flex-wrap: wrap; margin-top: 0.6rem }
+#spoiling-move { color: var(--tone) }
+#spoiling-move:hover, #spoiling-move[aria-pressed="true"] { background: color-mix(in srgb, var(--tone) 16%, transparent) }
 
 @keyframes fade-in {
   from { opacity: 0 }

@@ -7,6 +7,12 @@ import ./token { InlineToken }
 import ./words { explanation, headline }
 
 pub view DeadEndCard(play: session, dead_end: DeadEnd) {
+  // On a narrow screen, the drawer may have been scrolled away to reach this card.
+  fn show_moment() {
+    play.recall(:spoiling(dead_end.spoiling_move))
+    Window.scroll_into_view("board")
+  }
+
   fn go_back() {
     way = play.way_back else return
     match way {
@@ -29,7 +35,14 @@ pub view DeadEndCard(play: session, dead_end: DeadEnd) {
       </p>
     }
     <footer>
-      <span id="spoiling-move">"Since move {dead_end.spoiling_move}"</span>
+      <button
+        id="spoiling-move"
+        class="ghost"
+        aria-pressed={play.recalled is not none}
+        on.click={show_moment()}
+      >
+        <Icon name={icons.eye}/>"Since move {dead_end.spoiling_move}"
+      </button>
       <button id="way-back" on.click={go_back()}>
         if play.way_back is some(:start_over) {
           <Icon name={icons.rotate_ccw}/>"Restart"

@@ -1,5 +1,5 @@
 import test_tabs { BrowserTab, css, wait }
-import ../helpers { drag, drawn, move_count, open_level }
+import ../helpers { drag, drawn, move_count, open_level, point }
 import ../rules/drawer { Move, column, row }
 
 with test_tabs
@@ -56,6 +56,50 @@ test "the hint and Go back take back just the spoiling move, and that game is ke
   tab.reload()
   tab.click("Hint")
   expect move_count(tab) == "2" and remark(tab).starts_with("Slide row 3 left by 1,")
+}
+
+fn buried_for_three(rumor: Str, fork: Str) -> Text {
+  "The {rumor} is buried for Bea, Cleo and Dot. No spoon knows it. {fork} has heard it, but her newest is the fib."
+}
+
+const after_first_move = "kit . . flo / . bea . dot / cleo ada . pip / . fern . fitz"
+
+test "picking the spoiling move shows that moment, and Go back works from there" {
+  set_time_limit(120s)
+  tab = played(23, [row(2, 1)])
+  expect card(tab) == [buried_for_three("party", "Fern"), "Since move 1"]
+  drag(tab, row(0, 2))
+  present = drawn(tab)
+  both: List<Text> = [
+    buried_for_three("party", "Fern"), buried_for_three("gift", "Flo"), "Since move 1",
+  ]
+  expect card(tab) == both and present != after_first_move
+  tab.click("Hint")
+  tab.click("Since move 1")
+  expect drawn(tab) == after_first_move and card(tab) == both and move_count(tab) == "2"
+  expect remark(tab) == "This is the drawer just after move 1, which led to the dead end."
+  expect tab.attribute(css("#spoiling-move"), "aria-pressed") == "true"
+  tab.click("Since move 1")
+  expect drawn(tab) == present and tab.attribute(css("#spoiling-move"), "aria-pressed") == "false"
+  tab.click("Since move 1")
+  click(tab, "Go back")
+  expect move_count(tab) == "0" and card(tab).is_empty()
+  expect drawn(tab) == "kit . . flo / . bea . dot / ada . pip cleo / . fern . fitz"
+}
+
+test "taking hold of the drawer returns to the present, before any move is made" {
+  tab = played(23, [row(2, 1), row(0, 2)])
+  present = drawn(tab)
+  click(tab, "Since move 1")
+  expect drawn(tab) == after_first_move
+  if each(true, false) {
+    point(tab, 0.0, 0.0)
+    tab.pointer_down()
+  } else {
+    tab.press_in(css("#board"), "space")
+  }
+
+  expect drawn(tab) == present and move_count(tab) == "2"
 }
 
 test "a cornered game's card says that every move leaks" {

@@ -9,7 +9,7 @@ import ./words { recollection }
 pub view Leak(play: session) {
   // On a narrow screen, the drawer may have scrolled away to make room for this card.
   fn show_moment(link: Whisper) {
-    play.recall(link)
+    play.recall(:link(link))
     Window.scroll_into_view("board")
   }
 
@@ -29,7 +29,7 @@ pub view Leak(play: session) {
           <Link
             link={link}
             is_last={link == last}
-            is_shown={play.recalled == link}
+            is_shown={play.recalled == :link(link)}
             on.recall={show_moment(link)}
           />
         }

@@ -32,8 +32,10 @@ pub view Play(level: Level, id: Str, number: Int?, caption: Str, onward: Onward)
 
   live remark = if @play.hint is some(hint) {
     advice(hint)
-  } else if @play.recalled is some(link) {
+  } else if @play.recalled is some(:link(link)) {
     recollection(link)
+  } else if @play.recalled is some(:spoiling(move_number)) {
+    "This is the drawer just after move {move_number}, which led to the dead end."
   } else if @play.dead_end is some(found) {
     "{news(@play.game)} It’s a dead end since move {found.spoiling_move}."
   } else {
