@@ -1,5 +1,6 @@
 import test_tabs { BrowserTab, css, wait }
 import ../helpers { drag, drawn, move_count, open_level, point }
+import ../rules/cutlery { Rumor }
 import ../rules/drawer { Move, column, row }
 
 with test_tabs
@@ -15,6 +16,16 @@ fn played(number: Int, moves: [Move]) -> BrowserTab {
 
 // The card's reasons, and then its spoiling move. It's empty if there's no card.
 fn card(tab: BrowserTab) -> List<Text> { tab.texts(css(".dead-end p, #spoiling-move")) }
+
+// The goals that the plan marks, which have to be the very ones that the badges do.
+fn marked(tab: BrowserTab) -> List<Text> {
+  Rumor.all.flat_map(rumor => {
+    names = tab.texts(css("#plan-{rumor.name} .lost:has(svg):has(.sr-only) b"))
+    badges = tab.texts(css(".piece:has(.out_of_reach.rumor-{rumor.name} .cross) text"))
+    expect names.sorted() == badges.sorted()
+    names.map(name => "{name} {rumor.name}")
+  })
+}
 
 fn remark(tab: BrowserTab) -> Text { tab.texts(css("#news")).join("") }
 
@@ -32,9 +43,11 @@ test "a dead end lasts through more moves, gives way to a leak, and is left by G
   expect move_count(tab) == "3" and card(tab) == [gus_is_tangled, "Since move 1"]
   drag(tab, row(0, 1))
   expect tab.count(css(".leak")) == 1 and card(tab).is_empty()
-  expect not remark(tab).contains("dead end")
+  expect not remark(tab).contains("dead end") and marked(tab).is_empty()
+  tab.click("On move 1, Cleo nestled with Ada.")
+  expect marked(tab).is_empty()
   click(tab, "Undo")
-  expect card(tab) == [gus_is_tangled, "Since move 1"]
+  expect card(tab) == [gus_is_tangled, "Since move 1"] and marked(tab) == ["Gus party"]
   click(tab, "Go back")
   expect move_count(tab) == "0" and card(tab).is_empty() and tab.is_focused(css("#board"))
   click(tab, "Redo")
@@ -74,8 +87,11 @@ test "picking the spoiling move shows that moment, and Go back works from there"
     buried_for_three("party", "Fern"), buried_for_three("gift", "Flo"), "Since move 1",
   ]
   expect card(tab) == both and present != after_first_move
+  expect marked(tab)
+    == ["Bea party", "Cleo party", "Dot party", "Bea gift", "Cleo gift", "Dot gift"]
   tab.click("Hint")
   tab.click("Since move 1")
+  expect marked(tab) == ["Bea party", "Cleo party", "Dot party"]
   expect drawn(tab) == after_first_move and card(tab) == both and move_count(tab) == "2"
   expect remark(tab) == "This is the drawer just after move 1, which led to the dead end."
   expect tab.attribute(css("#spoiling-move"), "aria-pressed") == "true"
@@ -102,10 +118,21 @@ test "taking hold of the drawer returns to the present, before any move is made"
   expect drawn(tab) == present and move_count(tab) == "2"
 }
 
+test "a goal that a fork may yet meet isn't marked" {
+  tab = played(20, [row(1, 1)])
+  expect card(tab).is_empty() and marked(tab).is_empty()
+  drag(tab, row(1, -2))
+  expect card(tab)
+    == ["The cake is tangled for Gus. Ada and Bea would each let slip the party.", "Since move 2"]
+  expect marked(tab) == ["Gus cake"]
+    and tab.count(css("[data-utensil=gus] .wanted.rumor-gift")) == 1
+}
+
 test "a cornered game's card says that every move leaks" {
   tab = played(21, [row(0, 1), row(2, -1), column(1, 2)])
   expect drawn(tab) == "cleo edie flo . / . fern pip . / . kit . ada / . kay . bea"
   expect card(tab) == ["You’re cornered: every move leaks.", "Since move 3"]
+  expect marked(tab).is_empty()
   click(tab, "Go back")
   expect move_count(tab) == "2" and card(tab).is_empty()
 }
@@ -141,10 +168,11 @@ test "the card waits for the spoiling move's talk, and stays through a later mov
   for key in "down space right space".words() { tab.press(key) }
   wait(500ms)
   expect tab.count(css(".flight")) > 0 and card(tab).is_empty()
-  expect not remark(tab).contains("dead end")
+  expect not remark(tab).contains("dead end") and marked(tab).is_empty()
   wait(3s)
   for key in "right space down space".words() { tab.press(key) }
   expect move_count(tab) == "2" and card(tab) == [gus_is_tangled, "Since move 1"]
+  expect marked(tab) == ["Gus party"]
   for key in "space down space space right space".words() { tab.press(key) }
   expect remark(tab).contains("Pip") and not remark(tab).contains("dead end")
   expect card(tab).is_empty() and tab.count(css(".leak")) == 0

@@ -33,7 +33,15 @@ pub view Help(on.close) {
       <li><InlineToken rumor={:party}/>"Knows it"</li>
       <li><InlineToken rumor={:party} standing={:wanted}/>"Must learn it"</li>
       <li><InlineToken rumor={:party} standing={:banned}/>"Must never hear it"</li>
+      <li><InlineToken rumor={:party} standing={:out_of_reach}/>"Out of reach"</li>
     </ul>
+    <p>
+      <b>"A dead end is a game that can’t be won."</b>
+      " A rumor is buried when no spoon knows it and it’s no fork’s newest. It’s tangled when no "
+      "fork can ever pass it on, and each spoon who knows it would also let slip something that the "
+      "listener must never hear. And you’re cornered when every move leaks. A card then says why, "
+      "and offers a way back. Not every lost game is spotted, so you may have to go back further."
+    </p>
     <p>
       "Drag a line, or tap a spot and then where it should go. With keys, the arrows move, Space "
       "picks up and lets go, and Escape puts back. A win earns a star, beating the count earns "

@@ -1,4 +1,4 @@
-import test_tabs { open_tab }
+import test_tabs { css, open_tab }
 
 test "the rules open and close" with test_tabs {
   tab = open_tab("/")
@@ -6,4 +6,13 @@ test "the rules open and close" with test_tabs {
   expect tab.is_visible("Knives pass on nothing.")
   tab.press("escape")
   expect not tab.is_visible("Knives pass on nothing.") and tab.is_focused("How to play")
+}
+
+test "the rules explain each kind of dead end" with test_tabs {
+  tab = open_tab("/")
+  tab.click("How to play")
+  expect tab.has_text(
+    css("dialog"),
+    each("dead end", "buried", "tangled", "cornered", "Out of reach"),
+  )
 }

@@ -52,3 +52,5 @@ q { font: italic 400 1em var(--font-heading); color: var(--muted-foreground) }
 .name :global(svg) { width: 0.9em; height: 0.9em; stroke-width: 3 }
 .tell .name { border-style: dashed }
 .name.heard { border-style: solid; background: var(--tone); color: var(--paper) }
+.name.lost { --tone: var(--caution); border-style: solid; color: var(--tone) }
+.lost b { text-decoration: line-through }

@@ -37,12 +37,15 @@ view Names(scene: Scene, rumor: Rumor, facts: [Fact], is_ban: Bool) {
         if is_ban { "Never" } else { "Tell" }
       </span>
       for fact in @relevant key fact.utensil {
-        <span class="name" class.heard={scene.holds(fact)}>
+        is_lost = scene.out_of_reach.has(fact)
+        <span class="name" class.heard={scene.holds(fact)} class.lost={is_lost}>
           if scene.holds(fact) {
             <Icon name={if is_ban { icons.triangle_alert } else { icons.check }}/>
           }
+          if is_lost { <Icon name={icons.x}/> }
           <b>{fact.utensil.called}</b>
           if scene.holds(fact) { <span class="sr-only">" has heard"</span> }
+          if is_lost { <span class="sr-only">" is out of reach"</span> }
         </span>
       }
     </p>

@@ -4,6 +4,7 @@ import ../rules/cutlery { Rumor, Utensil }
 import ../rules/drawer { Drawer, Spot }
 import ../rules/game { Game, Outcome }
 import ../rules/level { Fact, Level }
+import ../rules/reach { lost_goals }
 import ../rules/whispers { Whisper, as_of, knows, newest }
 import ./figure { Mood }
 import ./token { Standing }
@@ -14,7 +15,8 @@ pub data Scene {
   move_number: Int,
   log: List<Whisper>,
   in_flight: List<Whisper> = [],
-  // These two are held back until the talk has been shown.
+  // These three are held back until the talk has been shown.
+  out_of_reach: List<Fact>,
   outcome: Outcome = :playing,
   chains: List<List<Whisper>> = [],
 }
@@ -26,6 +28,7 @@ pub fn Scene.talking(game: Game, heard: [Whisper], in_flight: [Whisper]) -> Scen
     move_number: game.moves.size,
     log: heard,
     in_flight,
+    out_of_reach: marked_goals(game, game.moves.size - 1),
   }
 }
 
@@ -36,9 +39,15 @@ pub fn Scene.at_rest(game: Game, move_number: Int) -> Scene {
     drawer: game.drawers[move_number],
     move_number,
     log: as_of(game.log, move_number),
+    out_of_reach: marked_goals(game, move_number),
     outcome: game.outcome(),
     chains: leaks(game),
   }
+}
+
+// A leak replaces a dead end's marks, even in its earlier moments.
+fn marked_goals(game: Game, move_number: Int) -> List<Fact> {
+  if game.outcome() == :playing { lost_goals(game.level, as_of(game.log, move_number)) } else { [] }
 }
 
 // Whether there's a leak in which this utensil had no part.
@@ -55,6 +64,7 @@ pub fn Scene.standing(self, fact: Fact) -> Standing? {
   }
 
   if @holds(fact) { return :known }
+  if @out_of_reach.has(fact) { return :out_of_reach }
   if @level.must_learn.has(fact) { :wanted } else { none }
 }
 

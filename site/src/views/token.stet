@@ -3,7 +3,7 @@ import icons { Icon }
 import ../rules/cutlery { Rumor }
 
 // How a rumor stands with one utensil.
-pub type Standing = known | wanted | banned | leaked
+pub type Standing = known | wanted | out_of_reach | banned | leaked
 
 table picture(rumor: Rumor) -> icons.Drawing {
   :party => icons.party_popper
@@ -17,6 +17,12 @@ pub view Token(rumor: Rumor, standing: Standing = :known) {
     <circle r="12"/>
     <g transform="scale(0.64) translate(-12 -12)"><Icon name={picture(rumor)}/></g>
     if standing == :banned { <path class="bar" d="M-8.5 8.5L8.5-8.5"/> }
+    if standing == :out_of_reach {
+      <g class="cross" transform="translate(7.5 -7.5)">
+        <circle r="6.5"/>
+        <path d="M-2.6-2.6L2.6 2.6M-2.6 2.6L2.6-2.6"/>
+      </g>
+    }
   </g>
 }
 
