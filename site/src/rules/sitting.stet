@@ -19,8 +19,13 @@ pub fn Sitting.new(level: Level) -> Sitting {
   Sitting { game: Game(level), history: undo.History<List<Move>>.new() }
 }
 
-// Takes up the game that these moves make. It starts afresh if the rules refuse one, or if they
-// win.
+// The game that these moves make. It's none if the rules refuse one, or if they win.
+pub fn game_to_resume(level: Level, moves: [Move]) -> Game? {
+  game = Game.replay(level, moves)
+  if game.moves != moves or game.outcome() == :won { none } else { game }
+}
+
+// Takes up the game that these moves make, or else starts afresh.
 pub fn Sitting.resume(level: Level, moves: [Move]) -> Sitting {
   claim identical(result.game.level, level) and not result.can_redo()
 
@@ -37,8 +42,7 @@ pub fn Sitting.resume(level: Level, moves: [Move]) -> Sitting {
   claim identical(result, Sitting(level))
     or (result.game.moves == moves and result.game.outcome() != :won)
 
-  game = Game.replay(level, moves)
-  if game.moves != moves or game.outcome() == :won { return Sitting(level) }
+  game = game_to_resume(level, moves) else return Sitting(level)
   var history = undo.History<List<Move>>.new()
   for count in max(moves.size - history.max_steps, 0)..moves.size { history.record(moves[..count]) }
   Sitting { game, history, undos_left: min(moves.size, history.max_steps) }

@@ -1,6 +1,6 @@
 // The game that's under way in each drawer, which is kept in the browser. Each has a key of its
 // own, so that saving or damaging one can't touch another. A slot would follow other tabs, but a
-// game is read only as its drawer opens.
+// game is read only as its drawer or the menu opens.
 import json { Json }
 import ../rules/drawer { Move }
 import ../rules/game { Game }

@@ -39,3 +39,14 @@ section a:hover, section a[aria-current] {
 }
 
 [aria-current] .label { background: var(--gold) }
+
+.record { display: flex; align-items: center; gap: 0.5rem }
+
+.kept {
+  padding-inline: 0.45rem;
+  border-radius: 1rem;
+  background: var(--ink);
+  color: #fff7e3;
+  font-size: 0.75rem;
+  line-height: 1rem;
+}

@@ -1,12 +1,22 @@
 // The choice of levels. They're all open from the start.
+import time
 import widgets/dialog
 import ../levels/chapters { chapters, levels }
+import ../levels/daily
+import ../rules/drawer { Move }
+import ../rules/level { Level }
+import ../rules/sitting { game_to_resume }
 import ../state/calendar
+import ../state/kept_games
 import ../state/progress
 import ./dialog_header { DialogHeader }
 import ./stars { Stars }
+import ./words { summary }
 
 pub view Menu(current: Int?, on.close) {
+  // This is read each time that the menu opens, so it has what other tabs have played.
+  var kept_moves = List.filled_by(levels.size, i => kept_games.moves_of(progress.level_id(i + 1)))
+
   <dialog.Dialog class="menu" aria-label="Drawers" on.close={on.close()}>
     <DialogHeader title="Pick a drawer" on.close={on.close()}/>
     <div class="chest">
@@ -20,7 +30,12 @@ pub view Menu(current: Int?, on.close) {
               on.click={on.close()}
             >
               <span class="label"><b>{number}</b>" "{levels[number - 1].title}</span>
-              <Stars count={progress.stars[number - 1]}/>
+              <span class="record">
+                <Stars count={progress.stars[number - 1]}/>
+                if not @kept_moves[number - 1].is_empty() {
+                  <KeptGame level={levels[number - 1]} moves={@kept_moves[number - 1]}/>
+                }
+              </span>
             </a>
           }
         </section>
@@ -33,7 +48,21 @@ pub view Menu(current: Int?, on.close) {
           <b>"Today’s junk drawer"</b>
           if progress.best(progress.day_id(calendar.today)) is some(count) { " · done in {count}" }
         </span>
+        <KeptDaily key="{calendar.today}" day={calendar.today}/>
       </a>
     </section>
   </dialog.Dialog>
+}
+
+// Dealing a day's drawer takes a while, so that's done only if it has a game.
+view KeptDaily(day: time.Date) {
+  var moves = kept_games.moves_of(progress.day_id(day))
+
+  if not @moves.is_empty() { <KeptGame level={daily.level_for(day)} moves={@moves}/> }
+}
+
+view KeptGame(level: Level, moves: [Move]) {
+  game = game_to_resume(level, moves) else return
+
+  <span class="kept">{summary(game)}</span>
 }

@@ -1,7 +1,8 @@
-import test_tabs { css, open_tab, wait }
+import test_tabs { BrowserTab, css, open_tab, wait }
 import time
-import ../helpers { drag, drawn }
+import ../helpers { drag, drawn, open_level }
 import ../levels/daily
+import ../rules/drawer { column, row }
 
 with test_tabs
 
@@ -39,4 +40,57 @@ test "a menu that's left open overnight leads to the new day's drawer" {
   wait(24h)
   tab.click("Today’s junk drawer")
   expect tab.address() == "/?day=2027-03-02"
+}
+
+// Opens the menu, reads each drawer that shows a kept game, and closes it again.
+fn kept_games_shown(tab: BrowserTab) -> List<Text> {
+  tab.click("Drawers")
+  shown = tab.texts(css("dialog a:has(.kept) b, dialog .kept"))
+  tab.press("escape")
+  shown
+}
+
+test "the menu shows how each kept game stands as it opens, in any tab" {
+  set_time_limit(120s)
+  early = open_level(2)
+  expect kept_games_shown(early).is_empty()
+  tab = open_level(19)
+  for move in [row(3, -1), row(1, 1)] { drag(tab, move) }
+  card = tab.texts(css(".dead-end p, #spoiling-move"))
+  expect card == [
+    "The gift is buried for Cleo and Dot. No spoon knows it. Fern has heard it, but her newest is the cake.",
+    "Since move 2",
+  ]
+  drag(open_level(1), row(1, 1))
+  drag(open_level(14), column(0, 1))
+  for either in [tab, early] {
+    expect kept_games_shown(either) == ["1", "leaked", "14", "1 move", "19", "dead end"]
+  }
+
+  early.visit("/?level=19")
+  expect early.texts(css(".dead-end p, #spoiling-move")) == card
+  early.store(
+    :local,
+    "game/level-19",
+    `{"moves": [{"line": {"axis": "row", "index": 8}, "distance": 1}]}`,
+  )
+  expect kept_games_shown(early) == ["1", "leaked", "14", "1 move"]
+}
+
+test "the menu shows no game for a drawer that would open afresh" {
+  tab = open_tab("/?level=2")
+  win = `{"moves": [{"line": {"axis": "row", "index": 0}, "distance": 2}]}`
+  tab.store(:local, "game/level-1", each(win, `{"moves": []}`, `{"moves": [`))
+  expect kept_games_shown(tab).is_empty() and tab.stored_keys(:local) == ["game/level-1"]
+}
+
+test "the menu shows today's game, and drops it at midnight" {
+  set_time_limit(120s)
+  tab = open_tab("/?day=2027-03-01")
+  solution = daily.level_for(time.Date.parse("2027-03-01") else panic("a date")).solution
+  for move in solution[..2] { drag(tab, move) }
+  tab.click("Drawers")
+  expect tab.texts(css(".daily .kept")) == ["2 moves"]
+  wait(24h)
+  expect tab.count(css(".kept")) == 0
 }

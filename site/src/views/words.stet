@@ -1,5 +1,6 @@
 // The sentences that the page says about a game.
 import ../rules/cutlery { Rumor, Utensil }
+import ../rules/dead_end { dead_end_of }
 import ../rules/drawer { Axis, Spot }
 import ../rules/game { Game }
 import ../rules/hint { Hint }
@@ -25,6 +26,12 @@ pub fn news(game: Game) -> Text {
       if names.is_empty() { none } else { some("{listed(names)} heard {rumor.as_heard}.") }
     })
     .join(" ")
+}
+
+// How a kept game stands, for the menu.
+pub fn summary(game: Game) -> Text {
+  if game.outcome() == :leaked { return "leaked" }
+  if dead_end_of(game) is not none { "dead end" } else { game.moves.size.with_noun("move", "moves") }
 }
 
 // One link of a chain, in a sentence.
