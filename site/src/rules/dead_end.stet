@@ -69,7 +69,10 @@ pub fn dead_end_of(game: Game) -> DeadEnd? { dead_end_after(game, game.moves.siz
 
 // How to get to just before the spoiling move, from a game of that many moves.
 pub fn DeadEnd.way_back(self, move_count: Int, undos_left: Int) -> WayBack {
-  claim if result is :undo(count) { move_count - count == @spoiling_move - 1 and count <= undos_left }
+  claim if result is :undo(count) {
+    move_count - count == @spoiling_move - 1 and count <= undos_left
+  }
+
   claim (result is :start_over) == (move_count - undos_left >= @spoiling_move)
 
   count = move_count - @spoiling_move + 1

@@ -2,7 +2,6 @@ import random
 import time
 import ../levels/chapters { levels }
 import ../levels/daily
-import ./cutlery { Rumor, Utensil }
 import ./drawer { column, row }
 import ./helpers { level_of, random_level }
 import ./level { Fact, Level, facts }

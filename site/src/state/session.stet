@@ -35,7 +35,12 @@ pub helper session(level: Level, kept_moves: [Move], motion: slip, on.change: Ga
   // What comes of a move is held back until its talk has been shown.
   live moves_shown = if @talk.is_over { @moves.size } else { @moves.size - 1 }
 
-  pub live dead_end = if @game.outcome() == :playing { dead_end_after(@game, @moves_shown) } else { none }
+  pub live dead_end = if @game.outcome() == :playing {
+    dead_end_after(@game, @moves_shown)
+  } else {
+    none
+  }
+
   pub live way_back = @dead_end?.way_back(@moves.size, @sitting.undos_left)
 
   pub live scene = if @talk.is_over {

@@ -43,7 +43,7 @@ pub view DeadEndCard(play: session, dead_end: DeadEnd) {
       >
         <Icon name={icons.eye}/>"Since move {dead_end.spoiling_move}"
       </button>
-      <button id="way-back" on.click={go_back()}>
+      <button id="way-back" class="primary" on.click={go_back()}>
         if play.way_back is some(:start_over) {
           <Icon name={icons.rotate_ccw}/>"Restart"
         } else {

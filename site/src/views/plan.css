@@ -53,4 +53,3 @@ q { font: italic 400 1em var(--font-heading); color: var(--muted-foreground) }
 .tell .name { border-style: dashed }
 .name.heard { border-style: solid; background: var(--tone); color: var(--paper) }
 .name.lost { --tone: var(--caution); border-style: solid; color: var(--tone) }
-.lost b { text-decoration: line-through }

@@ -31,7 +31,11 @@ pub fn news(game: Game) -> Text {
 // How a kept game stands, for the menu.
 pub fn summary(game: Game) -> Text {
   if game.outcome() == :leaked { return "leaked" }
-  if dead_end_of(game) is not none { "dead end" } else { game.moves.size.with_noun("move", "moves") }
+  if dead_end_of(game) is not none {
+    "dead end"
+  } else {
+    game.moves.size.with_noun("move", "moves")
+  }
 }
 
 // One link of a chain, in a sentence.
