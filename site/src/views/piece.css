@@ -19,6 +19,8 @@ text {
   text-anchor: middle;
 }
 
+.gap { fill: black; stroke: black; stroke-width: 7 }
+
 /* A phone draws the drawer small, so its writing has to be larger. */
 @media (max-width: 30rem) {
   text { font-size: 18px }

@@ -6,6 +6,8 @@ import ./geometry { Point }
 import ./scene { Scene }
 import ./token { Token }
 
+const name_baseline = 61.0
+
 // Each rumor has a place of its own beside the handle, so that color isn't the only clue.
 table place(rumor: Rumor) -> Str {
   :party => "translate(-29 9)"
@@ -37,6 +39,11 @@ pub view Piece(scene: Scene, utensil: Utensil, at: Point) {
     if scene.on_tines(utensil) is some(rumor) {
       <g class="speared" transform="translate(0 -47)"><Token rumor={rumor}/></g>
     }
-    <text y="61">{utensil.called}</text>
+    <text y={name_baseline}>{utensil.called}</text>
   </g>
+}
+
+// The name's own shape and a little more, for a mask that keeps it clear.
+pub view NameGap(utensil: Utensil, at: Point) {
+  <text class="gap" x={at.x} y={at.y + name_baseline}>{utensil.called}</text>
 }

@@ -1,6 +1,7 @@
 import ../rules/cutlery { Rumor }
 import ../rules/whispers { Whisper }
 import ./geometry { Point, center }
+import ./piece { NameGap }
 import ./scene { Scene }
 
 // How far short of a face a thread stops, how far it bows, and how far it runs from the next.
@@ -16,7 +17,8 @@ table arrowhead(rumor: Rumor) -> Literal {
 }
 
 // An arrow for each link of a leak that had happened by this scene, in its rumor's color. Links
-// from earlier moves are dotted, since their two ends may have parted.
+// from earlier moves are dotted, since their two ends may have parted. They all pass behind the
+// names.
 pub view Threads(scene: Scene) {
   live links = scene.log.filter(whisper => scene.chains.any(chain => chain.has(whisper)))
 
@@ -34,19 +36,25 @@ pub view Threads(scene: Scene) {
       <path d="M0 0L10 5L0 10Z"/>
     </marker>
   }
-  for link in @links key (link.listener, link.rumor) {
-    teller = link.teller else continue
-    from = center(scene.drawer.spots[teller])
-    to = center(scene.drawer.spots[link.listener])
+  <mask id="name-gaps" maskUnits="userSpaceOnUse">
+    <rect width="100%" height="100%" fill="white"/>
+    for utensil, spot in scene.drawer.spots { <NameGap utensil={utensil} at={center(spot)}/> }
+  </mask>
+  <g mask="url(#name-gaps)">
+    for link in @links key (link.listener, link.rumor) {
+      teller = link.teller else continue
+      from = center(scene.drawer.spots[teller])
+      to = center(scene.drawer.spots[link.listener])
 
-    <path
-      class="thread rumor-{link.rumor.name}"
-      class.earlier={link.move_number < scene.move_number}
-      data-link="{teller.name} {link.listener.name}"
-      d={curve(from, to, lane(link, @links))}
-      marker-end={arrowhead(link.rumor)}
-    />
-  }
+      <path
+        class="thread rumor-{link.rumor.name}"
+        class.earlier={link.move_number < scene.move_number}
+        data-link="{teller.name} {link.listener.name}"
+        d={curve(from, to, lane(link, @links))}
+        marker-end={arrowhead(link.rumor)}
+      />
+    }
+  </g>
 }
 
 // The links between two utensils run side by side, each way on the side that it bows to. This is

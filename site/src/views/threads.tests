@@ -25,6 +25,17 @@ test "two rumors between the same two spoons have two arrows, side by side" with
   expect (boxes[0].x - boxes[1].x).abs() > 15.0
 }
 
+test "the arrows are masked just where each name is written" with test_tabs {
+  tab = open_level(3)
+  drag(tab, row(1, 1))
+  expect tab.count(css("[mask='url(#name-gaps)'] .thread[data-link='ada pip']")) == 2
+  expect tab.count(css("[mask='url(#name-gaps)'] .thread")) == tab.count(css(".thread"))
+  for (name, x, y) in [("pip", 168, 68), ("bea", 56, 204), ("ada", 168, 204), ("cleo", 168, 340)] {
+    expect tab.count(css("[data-utensil={name}][transform='translate({x} {y})'] text[y='61']")) == 1
+    expect tab.count(css("#name-gaps .gap[x='{x}'][y='{y + 61}']")) == 1
+  }
+}
+
 // Points along a path such as "M0 0Q5 5 10 0".
 fn points_on(path: Str) -> List<Point> {
   n = path.replace("M", "").replace("Q", " ").words().list().filter_map(word => word.to_float())
