@@ -1,9 +1,13 @@
 // When a game is at a dead end, and which move spoiled it.
-import ./drawer { Move }
-import ./game { Game, outcome_of }
-import ./reach { Obstacle, is_out_of_reach, lost_goals, obstacles }
+import ./drawer { Drawer, Move, are_alike }
+import ./game { Game, agree_at, is_turn, leads_to, outcome_of }
+import ./reach { Obstacle, is_out_of_reach, lost_goals, obstacles, stays_out_of_reach }
+import ./sketch { either_way_round }
+import ./solver { has_true_count }
 import ./talk { talk }
 import ./whispers { as_of }
+
+part proofs/dead_end
 
 // It has no obstacles if the game is cornered.
 pub data DeadEnd { spoiling_move: Int, obstacles: List<Obstacle> }
@@ -13,9 +17,10 @@ pub type WayBack = undo(count: Int) | start_over
 // Whether, after that many of the game's moves, every move that could come next would leak.
 pub spec fn is_cornered(game: Game, m: Int) -> Bool {
   every move: Move {
-    if game.drawers[m].can_slide(move) {
-      outcome_of(game.level, talk(game.drawers[m].after(move), as_of(game.log, m), m + 1))
-        == :leaked
+    if game.drawers[m].can_slide(move)
+        and game.drawers[m].after(move) returns at_rest
+        and talk(at_rest, as_of(game.log, m), m + 1) returns log {
+      outcome_of(game.level, log) == :leaked
     }
   }
 }
@@ -37,8 +42,46 @@ fn is_dead_end(game: Game, move_number: Int) -> Bool {
   (level, drawer, log) = (game.level, game.drawers[move_number], as_of(game.log, move_number))
   if outcome_of(level, log) != :playing { return false }
   if not lost_goals(level, log).is_empty() { return true }
+  prove every a: Move, b: Move {
+    if are_alike(drawer, a, b) and drawer.after(a) returns one and drawer.after(b) returns other {
+      identical(one, other)
+    }
+  } by {
+    alike_moves_agree(drawer, a, b)
+  }
+
   drawer.all_moves()
     .all(move => outcome_of(level, talk(drawer.after(move), log, move_number + 1)) == :leaked)
+}
+
+// A game that can still be won is never at a dead end, nor has it ever been.
+pub proof fn no_win_after_dead_end(game: Game, m: Int) {
+  require 0 <= m <= game.moves.size and was_dead_end(game, m)
+  claim every later: Game {
+    if leads_to(game, later) { later.outcome() != :won }
+  } by {
+    if leads_to(game, later) {
+      same_dead_ends(game, later, m)
+      dead_end_lasts(later, m, later.moves.size)
+      prove as_of(later.log, later.moves.size) == later.log
+    }
+  }
+}
+
+// No level with a true count starts at a dead end, so there's none just before a first move.
+pub proof fn no_dead_end_at_start(game: Game) {
+  require has_true_count(game.level)
+  claim not was_dead_end(game, 0)
+
+  prove every won: Game {
+    if identical(won.level, game.level) and won.outcome() == :won { not was_dead_end(game, 0) }
+  } by {
+    if identical(won.level, game.level) {
+      prove was_dead_end(won, 0) == was_dead_end(game, 0)
+      dead_end_lasts(won, 0, won.moves.size)
+      prove as_of(won.log, won.moves.size) == won.log
+    }
+  }
 }
 
 // The dead end that the game was at after that move. Before the first move there's none, since no
@@ -53,15 +96,26 @@ pub fn dead_end_after(game: Game, move_number: Int) -> DeadEnd? {
       and every m in 1..found.spoiling_move { not was_dead_end(game, m) }
   }
 
+  // The reasons are those of that moment, and there are none only if every move leaks.
+  claim if result is some(found) and found.obstacles.is_empty() { is_cornered(game, move_number) }
+  claim if result is some(found) {
+    identical(found.obstacles, obstacles(game.level, as_of(game.log, move_number)))
+  }
+
   if move_number == 0 or not is_dead_end(game, move_number) { return none }
 
   // A dead end lasts, so its start can be found by halving, however long the game is.
   var alive = 0, spoiled = move_number
   while spoiled - alive > 1 {
+    invariant 0 <= alive < spoiled <= move_number and was_dead_end(game, spoiled)
+    invariant alive == 0 or not was_dead_end(game, alive)
+    decreases spoiled - alive
+
     middle = alive + (spoiled - alive) / 2
     if is_dead_end(game, middle) { spoiled = middle } else { alive = middle }
   }
 
+  prove every m in 1..spoiled { not was_dead_end(game, m) } by { dead_end_lasts(game, m, alive) }
   DeadEnd { spoiling_move: spoiled, obstacles: obstacles(game.level, as_of(game.log, move_number)) }
 }
 

@@ -171,6 +171,7 @@ fn wrap(place: Int, distance: Int, length: Length) -> Int {
 pub fn Drawer.after(self, move: Move) -> Drawer {
   claim result.rows == @rows and result.columns == @columns
   claim every utensil: Utensil { result.spots.has(utensil) == @spots.has(utensil) }
+  claim result.spots.keys() == @spots.keys()
 
   // The line shifts by the distance and wraps at its ends, and the rest of the drawer stays put.
   claim every utensil, spot in @spots {

@@ -1,4 +1,4 @@
-import ./dead_end { WayBack, dead_end_of, was_dead_end }
+import ./dead_end { WayBack, dead_end_of, no_win_after_dead_end, was_dead_end }
 import ./drawer { Move }
 import ./game { Game, leads_to }
 import ./solver { shortest_win }
@@ -54,6 +54,7 @@ pub fn hint_for(game: Game, undos_left: Int) -> Hint? {
 
   if game.outcome() != :playing { return none }
   if dead_end_of(game) is some(found) {
+    proof no_win_after_dead_end(game, game.moves.size)
     return :dead_end(found.way_back(game.moves.size, undos_left))
   }
 

@@ -1,8 +1,13 @@
 // Which goals can no longer be met, and why. That goes by who knows what, and not by where they
 // lie.
 import ./cutlery { Kind, Rumor, Utensil }
+import ./drawer { Drawer }
 import ./level { Fact, Level }
-import ./whispers { Whisper, knows, newest }
+import ./nestling { Steps, is_within, same_group }
+import ./talk { talk }
+import ./whispers { Whisper, has_right_newest, knows, newest }
+
+part proofs/reach
 
 // A fork that has heard a rumor, and the newer one that it passes on instead.
 pub data Cover { fork: Utensil, newest: Rumor }
@@ -56,24 +61,39 @@ pub spec fn is_out_of_reach(level: Level, log: [Whisper], goal: Fact) -> Bool {
 // Whether the reason is the right one for the goal, says nothing false, and leaves nobody out.
 pub spec fn explains(level: Level, log: [Whisper], goal: Fact, reason: Reason) -> Bool {
   match reason {
-    :buried(covers) => is_buried(level, log, goal.rumor)
-      and (every cover in covers { newest(log, cover.fork) == cover.newest })
-      and every fork: Utensil {
-        (any cover in covers { cover.fork == fork })
-          == (is_present(level, fork, :fork) and knows(log, fork, goal.rumor))
-      }
-    :tangled(slips) => is_tangled(level, log, goal)
-      and (every slip in slips {
-        every rumor: Rumor {
-          slip.rumors.has(rumor)
-            == (knows(log, slip.spoon, rumor) and level.must_never_hear.has(Fact { ..goal, rumor }))
-        }
-      })
-      and every spoon: Utensil {
-        (any slip in slips { slip.spoon == spoon })
-          == (is_present(level, spoon, :spoon) and knows(log, spoon, goal.rumor))
-      }
+    :buried(covers) =>
+      is_buried(level, log, goal.rumor) and are_all_covers(level, log, goal.rumor, covers)
+    :tangled(slips) => is_tangled(level, log, goal) and are_all_slips(level, log, goal, slips)
   }
+}
+
+pub spec fn are_all_covers(level: Level, log: [Whisper], rumor: Rumor, covers: [Cover]) -> Bool {
+  (every cover in covers {
+    is_present(level, cover.fork, :fork)
+      and knows(log, cover.fork, rumor)
+      and newest(log, cover.fork) == cover.newest
+  })
+    and every fork: Utensil {
+      if is_present(level, fork, :fork) and knows(log, fork, rumor) {
+        any cover in covers { cover.fork == fork }
+      }
+    }
+}
+
+pub spec fn are_all_slips(level: Level, log: [Whisper], goal: Fact, slips: [Slip]) -> Bool {
+  (every slip in slips {
+    is_present(level, slip.spoon, :spoon)
+      and knows(log, slip.spoon, goal.rumor)
+      and every rumor: Rumor {
+        slip.rumors.has(rumor)
+          == (knows(log, slip.spoon, rumor) and level.must_never_hear.has(Fact { ..goal, rumor }))
+      }
+  })
+    and every spoon: Utensil {
+      if is_present(level, spoon, :spoon) and knows(log, spoon, goal.rumor) {
+        any slip in slips { slip.spoon == spoon }
+      }
+    }
 }
 
 // It's none unless the goal is out of reach.
@@ -82,33 +102,56 @@ fn reason_for(level: Level, log: [Whisper], goal: Fact) -> Reason? {
   claim if result is some(reason) { explains(level, log, goal, reason) }
 
   if knows(log, goal.utensil, goal.rumor) { return none }
-  forks = Utensil.all.filter(it => is_present(level, it, :fork))
-  if forks.any(fork => newest(log, fork) == goal.rumor) { return none }
-  spoons = Utensil.all.filter(it => is_present(level, it, :spoon) and knows(log, it, goal.rumor))
-  if spoons.is_empty() {
-    return :buried(
-      forks.filter(fork => knows(log, fork, goal.rumor)).map(fork => cover_of(log, fork))
-    )
-  }
-
-  if not forks.all(fork => knows(log, fork, goal.rumor)) { return none }
-  slips = spoons.map(spoon => slip_of(level, log, spoon, goal.utensil))
+  if any_fork(level, fork => newest(log, fork) == goal.rumor) { return none }
+  slips = slips_of(level, log, goal)
+  if slips.is_empty() { return :buried(covers_of(level, log, goal.rumor)) }
+  if any_fork(level, fork => not knows(log, fork, goal.rumor)) { return none }
+  prove every slip in slips { slip.rumors.is_empty() or slip.rumors.has(slip.rumors[0]) }
   if slips.any(slip => slip.rumors.is_empty()) { none } else { :tangled(slips) }
 }
 
-fn cover_of(log: [Whisper], fork: Utensil) -> Cover {
-  Cover {
-    fork,
-    newest: newest(log, fork) else panic("a fork that has heard anything has a newest"),
-  }
+fn any_fork(level: Level, is_so: fn(Utensil) -> Bool) -> Bool {
+  Utensil.all.any(utensil => is_present(level, utensil, :fork) and is_so(utensil))
 }
 
-fn slip_of(level: Level, log: [Whisper], spoon: Utensil, listener: Utensil) -> Slip {
-  rumors = Rumor.all.filter(
-    rumor => knows(log, spoon, rumor)
-      and level.must_never_hear.has(Fact { utensil: listener, rumor })
-  )
-  Slip { spoon, rumors }
+fn covers_of(level: Level, log: [Whisper], rumor: Rumor) -> List<Cover> {
+  claim are_all_covers(level, log, rumor, result)
+
+  var covers = List<Cover>()
+  for done, fork in Utensil.all {
+    invariant every other: Utensil {
+      if Int(other) < done and is_present(level, other, :fork) and knows(log, other, rumor) {
+        any cover in covers { cover.fork == other }
+      }
+    }
+
+    if not is_present(level, fork, :fork) or not knows(log, fork, rumor) { continue }
+    covers.push(Cover { fork, newest: newest(log, fork) else panic("it has heard something") })
+  }
+
+  covers
+}
+
+// There's one for each spoon who knows the goal's rumor, even if it has nothing to let slip.
+fn slips_of(level: Level, log: [Whisper], goal: Fact) -> List<Slip> {
+  claim are_all_slips(level, log, goal, result)
+
+  var slips = List<Slip>()
+  for done, spoon in Utensil.all {
+    invariant every other: Utensil {
+      if Int(other) < done and is_present(level, other, :spoon) and knows(log, other, goal.rumor) {
+        any slip in slips { slip.spoon == other }
+      }
+    }
+
+    if not is_present(level, spoon, :spoon) or not knows(log, spoon, goal.rumor) { continue }
+    rumors = Rumor.all.filter(
+      rumor => knows(log, spoon, rumor) and level.must_never_hear.has(Fact { ..goal, rumor })
+    )
+    slips.push(Slip { spoon, rumors })
+  }
+
+  slips
 }
 
 // The goals that are out of reach, in the plan's order, which is a rumor at a time.
