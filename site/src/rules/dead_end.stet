@@ -1,8 +1,7 @@
 // When a game is at a dead end, and which move spoiled it.
 import ./drawer { Drawer, Move, are_alike }
-import ./game { Game, agree_at, is_turn, leads_to, outcome_of }
+import ./game { Game, agree_at, leads_to, outcome_of }
 import ./reach { Obstacle, is_out_of_reach, lost_goals, obstacles, stays_out_of_reach }
-import ./sketch { either_way_round }
 import ./solver { has_true_count }
 import ./talk { talk }
 import ./whispers { as_of }

@@ -14,16 +14,8 @@ proof fn alike_moves_agree(drawer: Drawer, a: Move, b: Move) {
       place = if a.line.axis == :row { spot.column } else { spot.row }
       length = drawer.length(a.line.axis)
       (place + a.distance).floor_mod(length) == (place + b.distance).floor_mod(length)
-    } by {
-      either_way_round(
-        if a.line.axis == :row { spot.column } else { spot.row },
-        a.distance,
-        b.distance,
-        drawer.length(a.line.axis),
-      )
     }
 
-    prove every utensil, _ in drawer.spots { one.spots[utensil] == other.spots[utensil] }
     prove one.spots.keys() == other.spots.keys()
     prove every i in 0..one.spots.size { one.spots.entry_list()[i] == other.spots.entry_list()[i] }
     prove one.spots.entry_list() == other.spots.entry_list()
@@ -35,15 +27,6 @@ proof fn lasts_one_move(game: Game, m: Int) {
   claim was_dead_end(game, m + 1) or outcome_of(game.level, as_of(game.log, m + 1)) == :leaked
 
   (before, after) = (as_of(game.log, m), as_of(game.log, m + 1))
-  prove is_turn(
-    game.level,
-    game.drawers[m],
-    before,
-    game.moves[m],
-    m + 1,
-    game.drawers[m + 1],
-    after,
-  )
   if has_lost_goal(game, m) {
     prove every goal in game.level.must_learn {
       if is_out_of_reach(game.level, before, goal) {

@@ -117,8 +117,10 @@ pub proof fn stays_out_of_reach(
   prove is_on_no_tines(level, after, goal.rumor)
 
   if is_buried(level, before, goal.rumor) {
+    // Nobody can tell it at all.
     prove is_buried(level, after, goal.rumor) and not knows(after, goal.utensil, goal.rumor)
   } else {
+    // Whoever learns it learns a banned rumor too, be that another spoon or the listener.
     prove is_tangled(level, after, goal)
     prove if knows(after, goal.utensil, goal.rumor) { has_leak(level, after) }
   }

@@ -50,7 +50,7 @@ proof fn turn_is_slide_and_round(game: Game, m: Int, move: Move) {
   }
 }
 
-pub proof fn either_way_round(place: Int, a: Int, b: Int, length: Length) {
+proof fn either_way_round(place: Int, a: Int, b: Int, length: Length) {
   require a.floor_mod(length) == b.floor_mod(length)
   claim (place + a).floor_mod(length) == (place + b).floor_mod(length)
 }
