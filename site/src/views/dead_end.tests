@@ -178,7 +178,7 @@ test "the card waits for the spoiling move's talk, and stays through a later mov
   expect card(tab).is_empty() and tab.count(css(".leak")) == 0
 }
 
-test "on any screen, the card takes no focus, moves no drawer and fits" {
+test "on any screen, the card takes no focus, scrolls nothing and fits" {
   set_time_limit(120s)
   (width, height) = each((320, 568), (667, 375), (844, 390), (1280, 600))
   tab = open_level(23)
@@ -186,10 +186,13 @@ test "on any screen, the card takes no focus, moves no drawer and fits" {
   tab.set_frame_rate(4)
   tab.focus(css("#board"))
   for key in "down down space right".words() { tab.press(key) }
+  tab.scroll_by(css("html"), 0.0, each(0.0, 400.0))
   wait(1s)
-  before = tab.bounding_box(css("#board"))
+
+  // The drawer is sticky on a wide screen, so it's the title that would show a scroll.
+  before = tab.bounding_box(css("h2"))
   tab.press("space")
   wait(3s)
   expect card(tab).size == 2 and tab.is_focused(css("#board"))
-  expect tab.bounding_box(css("#board")) == before and not tab.overflows_horizontally(css("html"))
+  expect tab.bounding_box(css("h2")) == before and not tab.overflows_horizontally(css("html"))
 }

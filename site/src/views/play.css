@@ -27,6 +27,9 @@ header p { margin-top: 0.3rem; line-height: 1.45 }
   display: flex;
   flex-direction: column;
   gap: 0.9rem;
+
+  /* Or the browser would scroll, to keep the plan still as a dead end's card appears above it. */
+  overflow-anchor: none;
 }
 
 @media (min-width: 46rem) {
