@@ -38,7 +38,9 @@ pub view Threads(scene: Scene) {
   }
   <mask id="name-gaps" maskUnits="userSpaceOnUse">
     <rect width="100%" height="100%" fill="white"/>
-    for utensil, spot in scene.drawer.spots { <NameGap utensil={utensil} at={center(spot)}/> }
+    for utensil, spot in scene.drawer.spots if not @links.is_empty() {
+      <NameGap utensil={utensil} at={center(spot)}/>
+    }
   </mask>
   <g mask="url(#name-gaps)">
     for link in @links key (link.listener, link.rumor) {
