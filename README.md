@@ -9,7 +9,8 @@ picks up and lets go, and Escape puts back. Z undoes, Y redoes, R restarts and H
 secret leaks, the page names who carried it, and picking a face shows the drawer at that moment.
 Each of a leak's arrows has its rumor's color, and those between the same two utensils run side by
 side. They pass behind the names. If the page misses a mouse's release, the line goes back when the
-mouse next moves, and no move is made.
+mouse next moves, and no move is made. At a dead end, a card says what spoiled the plan, and offers
+the way back.
 
     stet run --watch    # serves the page on port 8080
     stet test           # needs Node 22.15 or later, and Chromium
@@ -136,14 +137,28 @@ site/src/rules, unless another folder is named.
   (solver.stet, sketch.stet)
 - **The third star** goes to a win just when no win is shorter, in any level whose count is true.
   That's one whose solution wins, and that can't be won in fewer moves. (solver.stet, level.stet)
+- **A game that can still be won is never called a dead end.** Once a game is at one, it stays there
+  until it leaks, and no way of playing on wins. So no level whose count is true has one at its start
+  or on any way to a win. (dead_end.stet)
+- **A dead end is found just when the rules above give one,** after any move. Its spoiling move is the
+  first after which there was one, and it's put down to being cornered only if every move leaks.
+  This and the last, and the claims on hints, use Stet's model of Maps, which leaves out their hash
+  tables. (dead_end.stet)
+- **The reasons are true and whole.** They cover just the goals that are out of reach. A buried rumor's
+  names just the forks that have heard it, each with its newest. A tangled one's names just the spoons
+  who know it, each with all that it knows and the listener must never hear. Their order, their
+  grouping and the card's words are only tested. (reach.stet)
 - **A hint doesn't spoil a perfect game.** There's one just while the game is on. It never says to
   undo or Restart while three stars can still be earned, or to undo more moves than were made.
   (hint.stet)
 - **A hint asks for no more Undos than are left,** and for a Restart only when they're too few to
-  get back to the solution. Counting the Undos, and finding where the solution was left, are only
-  tested. (hint.stet)
-- **Nothing runs forever.** A round of talk, a replay, the tracing of a leak, the solver and the
-  junk drawer's dealer all come to an end. That doesn't say how soon, or that they never panic.
+  get back to the solution or out of a dead end. It says that a game can't be won just at a dead end,
+  and any Undos that it then asks for take back the spoiling move and nothing earlier. The card goes
+  by the same rule. Counting the Undos, and finding where the solution was left, are only tested.
+  (hint.stet, dead_end.stet)
+- **Nothing runs forever.** A round of talk, a replay, the tracing of a leak, the search for a dead
+  end, the solver and the junk drawer's dealer all come to an end. That doesn't say how soon, or that
+  they never panic.
 
 ## What's checked as it runs
 
@@ -162,24 +177,26 @@ site/src/rules, unless another folder is named.
   rumor is to have heard it in the record, and the count to beat. Those are definitions that the
   claims share with the code. Also that the plan lists rumors in their table's order.
 - Which game a longer run of Undo and Redo comes to, which is compared with a list of whole games,
-  and the limit of 1,000 steps. That goes for Undo in a resumed game too.
+  and the limit of 1,000 steps. That goes for Undo in a resumed game too, and for "Go back" being the
+  same as that many Undos.
 - That each change of a game is kept under its own drawer's name, and that a damaged or unsaved game
   costs nothing else.
 - That a hinted slide is one that the rules allow, and that following the hints wins when they say
   that it will.
 - That a junk drawer has no needless goal, and that each day gets its own and not the spare.
 - All that the page shows and does, including that it hands the rules the right moves, and saves
-  every win, under the right level's name. Page tests read back the drawing, the plan, the chain and
-  the scores, and try drags, fingers, taps, keys, interruptions, small screens, midnight, full
-  storage, damaged saves and two tabs. A mouse's lost release is simulated, and an arrow's color is
-  read from its class. No test listens to the sound, and nobody has tried the page with a screen
+  every win, under the right level's name. Page tests read back the drawing, the plan, the chain, a
+  dead end's card and marks, the menu and the scores, and try drags, fingers, taps, keys,
+  interruptions, small screens, midnight, full storage, damaged saves and two tabs. A mouse's lost
+  release is simulated, an arrow's color is read from its class, and that names stay clear of arrows
+  is read from their mask. No test listens to the sound, and nobody has tried the page with a screen
   reader.
 
 ## The code
 
 | In site/src | |
 |-|-|
-| rules/ | The game, Undo, bests and the solver, with their claims, and no vars or views |
+| rules/ | The game, Undo, dead ends, bests and the solver, with their claims, and no vars or views |
 | rules/proofs/ | The lemmas, which a reader of the claims can skip |
 | levels/ | The four chapters, and the dealer of the junk drawer |
 | state/ | How a sitting is shown, the hand that moves, the pace of the talk, progress, kept games and sound |
