@@ -42,7 +42,8 @@ The brief leaves some things open. What was decided here is in italics.
 - *A hint gives the next move of the level's solution. Once the player has left that, it gives a
   shortest way on if that takes up to three moves or still earns three stars. Otherwise it says how
   far back the solution was left.* Just when Undo can't go back that far, it says to Restart. At a
-  dead end, it says that the game can't be won, and asks for what the dead end's card offers.
+  dead end, it says that the game can't be won, and asks for what the dead end's card offers. *If
+  it takes a nudge to earn three stars, the hint gives that nudge.*
 
 Best results and the sound setting are kept in the browser. The junk drawer changes at the player's
 own midnight, and any date's opens from the address. *Bests and games are saved by a level's number or
@@ -67,6 +68,26 @@ One game is kept for each drawer, numbered or daily, after every move, Undo, Red
   earlier state of it isn't the game that was left. Nothing is said, and each change tries again.*
 - The menu shows how each kept game stands as the menu opens, for the 24 drawers and today's: its
   count of moves, "dead end" or "leaked". A drawer that would open afresh shows none of these.
+
+### Nudges
+
+A slide of the same row or column as the game's latest move is a nudge. It's joined to that move:
+their distances add up, the count stays, and the line under the drawer adds "Still move 2." That
+goes for any way of sliding, any number of times, and after an Undo, a Redo or a reopening too.
+
+- Stars, bests, chains, dead ends and the menu go by the joined count. Undo and Redo take the joined
+  move whole, and a nudge leaves nothing to redo. A kept game's moves are never joined as it opens.
+- A slide that brings the line back to where the latest move found it is a new move.
+- **A nudge changes the count, and never the talk.** *The ticket doesn't say what becomes of what was
+  heard where the line first stopped. A joined move talks only where it ends, but the brief says that
+  nobody forgets, that a chain is the actual one, and that a fork passes on only its newest. So a
+  slide is a new move, as it always was, if joining it would*
+  - *take back something that was said, or put it down to another teller, or*
+  - *change what anyone knows after the slide, or any fork's newest rumor.*
+
+  So after a move on which nobody heard anything, the same line always nudges, short of going back.
+- *A nudge's talk shows only what's newly heard, and the line under the drawer gives the whole move's
+  news. "Still move 2." lasts until the game next changes.*
 
 ### Dead ends
 
