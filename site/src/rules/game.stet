@@ -161,6 +161,20 @@ pub fn Game.replay(level: Level, moves: [Move]) -> Game {
   game
 }
 
+// It's the same as replaying the other moves, but needs no talk, however long the game is.
+pub fn Game.before_latest_move(self) -> Game {
+  require not @moves.is_empty()
+  claim identical(result.level, @level) and result.moves == @moves[..@moves.size - 1]
+
+  count = @moves.size - 1
+  Game {
+    level: copy @level,
+    moves: @moves[..count],
+    drawers: @drawers[..count + 1],
+    log: as_of(@log, count),
+  }
+}
+
 pub fn Game.drawer(self) -> read Drawer { @drawers[@drawers.size - 1] }
 
 pub fn Game.holds(self, fact: Fact) -> Bool { knows(@log, fact.utensil, fact.rumor) }
