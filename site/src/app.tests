@@ -72,8 +72,8 @@ test "a finger drags too" {
 
 test "Undo takes back what was heard, Redo says it again, and Restart can be undone" {
   tab = open_level(1)
-  drag(tab, row(0, 1))
-  drag(tab, row(0, 1))
+  drag(tab, column(1, 1))
+  drag(tab, row(0, 2))
   for (button, count, known) in [
     ("Undo", "1", 0), ("Redo", "2", 1), ("Restart", "0", 0), ("Undo", "2", 1),
   ] {

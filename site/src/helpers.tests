@@ -37,6 +37,24 @@ pub fn drag(tab: BrowserTab, move: Move) {
   wait(3s)
 }
 
+pub fn tap(tab: BrowserTab, row: F64, column: F64) {
+  point(tab, row, column)
+  tab.pointer_down()
+  tab.pointer_up()
+  wait(1s)
+}
+
+pub fn press_all(tab: BrowserTab, keys: Str) {
+  for key in keys.words() { tab.press(key) }
+  wait(2s)
+}
+
+// The keys for that many moves of the cursor's column. Each goes back on the last, so none is a
+// nudge.
+pub fn down_and_up(count: Size) -> Text {
+  List.filled_by(count, i => "space {if i % 2 == 0 { "down" } else { "up" }} space").join(" ")
+}
+
 // Reads the drawing back as a plan, such as "ada . / . pip".
 pub fn drawn(tab: BrowserTab) -> Text {
   (width, height) = board_size(tab)

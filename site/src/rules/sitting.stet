@@ -4,6 +4,7 @@ import extra/undo
 import ./drawer { Move }
 import ./game { Game, same_moves_same_game }
 import ./level { Level }
+import ./nudge { nudged }
 
 pub type Sitting {
   pub readonly game: Game,
@@ -52,22 +53,35 @@ pub fn Sitting.can_undo(self) -> Bool { @history.can_undo() }
 
 pub fn Sitting.can_redo(self) -> Bool { @history.can_redo() }
 
-fn Sitting.record_step(edit self) {
-  @history.record(@game.moves)
+fn Sitting.record_step(edit self, take before: List<Move>) {
+  @history.record(before)
   @undos_left = min(@undos_left + 1, @history.max_steps)
 }
 
-pub fn Sitting.play(edit self, move: Move) {
+pub fn Sitting.play(edit self, slide: Move) {
   claim identical(@game.level, old @game.level)
-  claim if old @game.allows(move) {
-    @game.moves == old @game.moves + [move] and not @can_redo()
-  } else {
-    identical(self, old self)
+  claim if old @game.allows(slide) { not @can_redo() } else { identical(self, old self) }
+  claim if nudged(old @game, slide) is some(joined) {
+    identical(@game, joined)
+  } else if old @game.allows(slide) {
+    @game.moves == old @game.moves + [slide]
   }
 
-  if not @game.allows(move) { return }
-  @record_step()
-  @game.play(move)
+  // Joined or not, the slide moves the cutlery by its own distance, and nobody forgets.
+  claim if old @game.allows(slide) { @game.drawer() == old @game.drawer().after(slide) }
+  claim every whisper in old @game.log { @game.log.has(whisper) }
+
+  if not @game.allows(slide) { return }
+  if nudged(@game, slide) is some(joined) {
+    // The joined move's step takes the place of the latest move's, which leaves nothing to redo.
+    var moves = copy @game.moves
+    if @history.undo(edit moves) { @undos_left -= 1 }
+    @record_step(@game.moves[..@game.moves.size - 1])
+    @game = joined
+  } else {
+    @record_step(@game.moves)
+    @game.play(slide)
+  }
 }
 
 // Starting over is a step like any other, so Undo takes it back.
@@ -76,7 +90,7 @@ pub fn Sitting.start_over(edit self) {
   claim if old @game.moves.is_empty() { identical(self, old self) }
 
   if @game.moves.is_empty() { return }
-  @record_step()
+  @record_step(@game.moves)
   @game = Game(@game.level)
 }
 
@@ -112,7 +126,7 @@ pub fn Sitting.step_forward(edit self) -> Bool {
 // them.
 
 pub fn undo_takes_back_a_move(before: Sitting, move: Move) -> ProofOnly<Bool> {
-  require before.game.allows(move)
+  require before.game.allows(move) and nudged(before.game, move) is none
   claim result
 
   var sitting = copy before
@@ -120,6 +134,18 @@ pub fn undo_takes_back_a_move(before: Sitting, move: Move) -> ProofOnly<Bool> {
   did_undo = sitting.step_back()
   proof same_moves_same_game(sitting.game, before.game)
   proof_only(did_undo and identical(sitting.game, before.game))
+}
+
+pub fn undo_takes_back_a_joined_move_whole(before: Sitting, slide: Move) -> ProofOnly<Bool> {
+  require nudged(before.game, slide) is not none
+  claim result
+
+  var sitting = copy before
+  sitting.play(slide)
+  did_undo = sitting.step_back()
+  earlier = before.game.before_latest_move()
+  proof same_moves_same_game(sitting.game, earlier)
+  proof_only(did_undo and identical(sitting.game, earlier))
 }
 
 pub fn undo_takes_back_a_restart(before: Sitting) -> ProofOnly<Bool> {

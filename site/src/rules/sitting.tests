@@ -1,16 +1,35 @@
+import ./cutlery { Utensil }
 import ./drawer { column, row }
 import ./helpers { level_of }
+import ./whispers { newest }
 
 // Few enough slides that games are often won, lost and refused. `round` is a full turn.
-type Step = right | left | down | round | undo | undo_three | redo | restart | reopen
+type Step = right | back | left | down | round | undo | undo_three | redo | restart | reopen
 type Steps = List<Step> where it.size <= 40
 
 table slide_of(step: Step) -> Move? {
   :right => row(0, 1)
+  :back  => row(0, -1)
   :left  => row(1, -1)
   :down  => column(0, 1)
   :round => row(0, 4)
   else   => none
+}
+
+// A slow model of a nudge, from the README's words. `apart` has the slide as a move of its own.
+fn joined_game(game: Game, apart: Game) -> Game? {
+  count = game.moves.size
+  if count == 0 or apart.moves.size != count + 1 { return none }
+  (latest, slide) = (apart.moves[count - 1], apart.moves[count])
+  if latest.line != slide.line { return none }
+  length = game.drawer().length(slide.line.axis)
+  whole = Move { ..latest, distance: latest.distance % length + slide.distance }
+  joined = Game.replay(game.level, game.moves[..count - 1] + [whole])
+  is_same_talk = game.log.all(whisper => joined.log.has(whisper))
+    and joined.log.size == apart.log.size
+    and joined.log.all(said => apart.log.any(other => other.tells(said.listener, said.rumor)))
+    and newest(joined.log, Utensil.fern) == newest(apart.log, Utensil.fern)
+  if joined.moves.size == count and is_same_talk { joined } else { none }
 }
 
 test "any mix of slides, Undo, Redo and Restart leaves the game that a list of whole games has" (
@@ -29,7 +48,9 @@ test "any mix of slides, Undo, Redo and Restart leaves the game that a list of w
       next = Game(level)
     }
 
-    if next != games[at] {
+    if joined_game(games[at], next) is some(joined) {
+      games = games[..at] + [joined]
+    } else if next != games[at] {
       games = games[..at + 1] + [next]
       at += 1
     } else if step == :undo {
@@ -54,18 +75,18 @@ test "any mix of slides, Undo, Redo and Restart leaves the game that a list of w
 
 test "Undo goes back 1,000 steps, and Redo comes all the way forward again" {
   set_time_limit(120s)
-  var sitting = Sitting(level_of(["ada . . ."], "ada party", "bea party", ""))
+  var sitting = Sitting(level_of(["ada . . .", ". . . ."], "ada party", "bea party", ""))
 
   // Every tenth step is a Restart, which keeps the games short to replay.
   for step in 1..=1005 {
-    if step % 10 == 0 { sitting.start_over() } else { sitting.play(row(0, step % 3 + 1)) }
+    if step % 10 == 0 { sitting.start_over() } else { sitting.play(row(step % 2, step % 3 + 1)) }
   }
 
   latest = copy sitting.game
   expect sitting.undos_left == 1000
   for _ in 0..1000 { expect sitting.step_back() }
   expect not sitting.can_undo() and sitting.undos_left == 0
-  expect sitting.game.moves == [row(0, 2), row(0, 3), row(0, 1), row(0, 2), row(0, 3)]
+  expect sitting.game.moves == [row(1, 2), row(0, 3), row(1, 1), row(0, 2), row(1, 3)]
   for _ in 0..1000 { expect sitting.step_forward() }
   expect not sitting.can_redo() and sitting.game == latest and sitting.undos_left == 1000
 }
@@ -76,6 +97,17 @@ test "a long game comes back whole, and Undo takes back its last 1,000 moves" {
   var sitting = Sitting.resume(level_of(["ada . . ."], "ada party", "bea party", ""), moves)
   expect sitting.game.moves == moves and sitting.undos_left == min(count, 1000)
   expect sitting.step_back() and sitting.game.moves == moves[..count - 1]
+}
+
+test "a nudge uses up no Undo, and can be undone even if its move was too far back for that" {
+  moves = List.filled_by(1001, _ => row(0, 1))
+  var sitting = Sitting.resume(level_of(["ada . . ."], "ada party", "bea party", ""), moves)
+  (undone, undos_left) = each((1, 999), (1000, 1))
+  _ = sitting.step_back(count: undone)
+  sitting.play(row(0, 1))
+  expect sitting.game.moves == moves[..1000 - undone] + [row(0, 2)]
+  expect sitting.undos_left == undos_left and not sitting.can_redo()
+  expect sitting.step_back() and sitting.game.moves == moves[..1000 - undone]
 }
 
 test "many steps back at once leave the very sitting that as many Undos do" {

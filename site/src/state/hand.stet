@@ -133,7 +133,7 @@ pub helper hand(play: session, motion: slip) {
   pub fn key_down(event: KeyEvent) {
     if event.ctrl or event.alt or event.meta or @press is not none { return }
     if arrow(event.key) is some((axis, step)) {
-      nudge(axis, step)
+      follow_arrow(axis, step)
     } else if event.key == " " or event.key == "Enter" {
       if not event.repeat { pick_up_or_drop() }
     } else {
@@ -143,7 +143,7 @@ pub helper hand(play: session, motion: slip) {
     event.prevent_default()
   }
 
-  fn nudge(axis: Axis, step: Int) {
+  fn follow_arrow(axis: Axis, step: Int) {
     from = @picked else @cursor
     so_far = if @pending is some(held) and held.line.axis == axis { held.distance } else { 0 }
     move = Move { line: from.line(axis), distance: so_far + step }

@@ -1,22 +1,10 @@
 import test_tabs { BrowserTab, css, wait }
-import ../helpers { drag, drawn, move_count, open_level, point }
+import ../helpers { drag, drawn, move_count, open_level, point, press_all, tap }
 import ../rules/drawer { row }
 
 with test_tabs
 
 const first_plan = "ada . . / . . bea / pip . ."
-
-fn tap(tab: BrowserTab, row_index: F64, column_index: F64) {
-  point(tab, row_index, column_index)
-  tab.pointer_down()
-  tab.pointer_up()
-  wait(1s)
-}
-
-fn press_all(tab: BrowserTab, keys: Str) {
-  for key in keys.words() { tab.press(key) }
-  wait(2s)
-}
 
 fn open_for_keys(number: Int) -> BrowserTab {
   tab = open_level(number)

@@ -60,7 +60,7 @@ test "a leak comes back with its chain, and a Restart from before a reload can't
 test "Undo, Redo and Restart are each kept, even to and from a win" {
   set_time_limit(120s)
   tab = open_level(1)
-  for move in [column(1, 1), column(1, 1), row(0, 2)] { drag(tab, move) }
+  for move in [column(1, 1), column(1, -1), row(0, 2)] { drag(tab, move) }
   other = open_level(1)
   for (button, count) in [
     ("Undo", "2"), ("Redo", "0"), ("Undo", "2"), ("Undo", "1"), ("Redo", "2"), ("Restart", "0"),
@@ -169,7 +169,7 @@ test "with storage full, play goes on, and no earlier state of the game comes ba
   tab = open_level(1)
   drag(tab, column(1, 1))
   tab.set_storage_full(true)
-  drag(tab, column(1, 1))
+  drag(tab, column(1, -1))
   expect move_count(tab) == "2" and move_count(open_level(1)) == "0"
   tab.set_storage_full(false)
   drag(tab, column(1, 1))

@@ -58,6 +58,7 @@ pub helper session(level: Level, kept_moves: [Move], motion: slip, on.change: Ga
     before = copy @moves
     @sitting.play(move)
     after_step(before)
+    if @moves.size == before.size { show_slide(move) }
     if @game.outcome() == :won { on.win(@game) }
   }
 
@@ -98,10 +99,14 @@ pub helper session(level: Level, kept_moves: [Move], motion: slip, on.change: Ga
     @hint = none
     @talk.skip_to_end()
     if @moves.size == before.size + 1 {
-      motion.absorb(@moves[before.size])
-      @talk.start()
+      show_slide(@moves[before.size])
     } else if before.size == @moves.size + 1 {
       motion.absorb(before[@moves.size], is_undone: true)
     }
+  }
+
+  fn show_slide(slide: Move) {
+    motion.absorb(slide)
+    @talk.start()
   }
 }

@@ -1,5 +1,5 @@
 import test_tabs { BrowserTab, css, wait }
-import ../helpers { drag, drawn, move_count, open_level, point }
+import ../helpers { down_and_up, drag, drawn, move_count, open_level, point }
 import ../rules/cutlery { Rumor }
 import ../rules/drawer { Move, column, row }
 
@@ -39,7 +39,7 @@ test "a dead end lasts through more moves, gives way to a leak, and is left by G
   tab = played(5, [row(1, 1)])
   expect card(tab) == [gus_is_tangled, "Since move 1"]
   expect remark(tab).ends_with("the cake. It’s a dead end since move 1.")
-  for _ in 0..2 { drag(tab, column(2, 1)) }
+  for distance in [1, -1] { drag(tab, column(2, distance)) }
   expect move_count(tab) == "3" and card(tab) == [gus_is_tangled, "Since move 1"]
   drag(tab, row(0, 1))
   expect tab.count(css(".leak")) == 1 and card(tab).is_empty()
@@ -143,9 +143,7 @@ test "the card offers Restart just when Undo can't go back far enough" {
   tab.click("Turn sound off")
   tab.focus(css("#board"))
   slides = each(999, 1000)
-  for key in "down space right space right {"space down space ".repeat(slides)} h".words() {
-    tab.press(key)
-  }
+  for key in "down space right space right {down_and_up(slides)} h".words() { tab.press(key) }
 
   wait(3s)
   expect card(tab) == [gus_is_tangled, "Since move 1"]

@@ -1,5 +1,5 @@
 import test_tabs { css }
-import ../helpers { drag, open_level }
+import ../helpers { down_and_up, drag, open_level }
 import ../rules/drawer { column, row }
 
 with test_tabs
@@ -37,13 +37,11 @@ test "a hint says to Restart just when Undo can't go back far enough" {
   tab.focus(css("#board"))
 
   // The first slide leaves the solution for no dead end, and the rest are of an empty column.
-  for key in "down space right right space {"space down space ".repeat(999)} h".words() {
-    tab.press(key)
-  }
+  for key in "down space right right space {down_and_up(999)} h".words() { tab.press(key) }
 
   expect tab.texts(css("#news"))
     == ["There’s no quick way from here. Undo 1,000 moves and ask again."]
-  for key in "space down space h".words() { tab.press(key) }
+  for key in "space up space h".words() { tab.press(key) }
   expect tab.texts(css("#news")) == ["There’s no quick way from here. Restart and ask again."]
 
   // That leaves 1,000 moves, but only 999 Undos.

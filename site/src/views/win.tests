@@ -5,9 +5,12 @@ import ../rules/drawer { column, row }
 
 with test_tabs
 
-// Wins the first level, after some moves that slide an empty column.
+// Wins the first level, after some moves that slide an empty column to and fro.
 fn win_in(tab: BrowserTab, count: Int) {
-  for _ in 1..count { drag(tab, column(1, 1)) }
+  for i in 1..count {
+    drag(tab, column(1, if i % 2 == 1 { 1 } else { -1 }))
+  }
+
   drag(tab, row(0, 2))
 }
 

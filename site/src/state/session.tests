@@ -1,0 +1,127 @@
+import test_tabs { BrowserTab, css, open_tab, wait }
+import ../helpers { drag, drawn, move_count, open_level, point, press_all, tap }
+import ../rules/drawer { column, row }
+
+with test_tabs
+
+fn played(number: Int, moves: [Move]) -> BrowserTab {
+  tab = open_level(number)
+  for move in moves { drag(tab, move) }
+  tab
+}
+
+fn click(tab: BrowserTab, label: Str) {
+  tab.click(label)
+  wait(3s)
+}
+
+fn stars_shown(tab: BrowserTab) -> Int { tab.count(css(".win .earned")) }
+
+fn who_knows_of_party(tab: BrowserTab) -> List<Text> {
+  tab.texts(css(".piece:has(.known.rumor-party) text")).sorted()
+}
+
+test "a slide that stops short is put right in the same move, and earns three stars" {
+  tab = played(1, [row(0, 1), row(0, 1)])
+  expect move_count(tab) == "1" and stars_shown(tab) == 3 and tab.texts(css("#best")) == ["1"]
+}
+
+test "drags, keys and taps all nudge, in either direction and many times running" {
+  set_time_limit(120s)
+  tab = played(4, [column(3, 1)])
+  tab.focus(css("#board"))
+  press_all(tab, "left space down space")
+  expect move_count(tab) == "1"
+  drag(tab, row(0, 1))
+  for column_index in [0.0, 2.0] { tap(tab, 0.0, column_index) }
+  expect move_count(tab) == "2" and drawn(tab) == "ada . pip . / . . . edie / . dot cleo bea"
+  drag(tab, row(0, -1))
+  expect move_count(tab) == "2" and stars_shown(tab) == 3
+}
+
+test "a nudge follows an Undo, a Redo or a reload, and is undone and redone with its move" {
+  set_time_limit(120s)
+  tab = played(5, [row(2, 1), column(2, 1)])
+  click(tab, "Undo")
+  drag(tab, row(2, 1))
+  joined = "pip gus . bea / . . cleo . / . ada . ."
+  expect move_count(tab) == "1" and tab.is_disabled("Redo") and drawn(tab) == joined
+  click(tab, "Undo")
+  expect move_count(tab) == "0" and drawn(tab) == "pip gus . bea / . . cleo . / . . . ada"
+  click(tab, "Redo")
+  expect move_count(tab) == "1" and drawn(tab) == joined
+  if each(true, false) { tab.reload() }
+  drag(tab, row(2, 1))
+  expect move_count(tab) == "1" and drawn(tab) == "pip gus . bea / . . cleo . / . . ada ."
+  tab.click("Drawers")
+  expect tab.texts(css("dialog .kept")) == ["1 move"]
+}
+
+test "going back to where the move found the line is a new move, which can be nudged in its turn" {
+  tab = played(1, [row(0, 1), row(0, -1)])
+  expect move_count(tab) == "2"
+  drag(tab, row(0, 2))
+  expect move_count(tab) == "2" and stars_shown(tab) == 2
+}
+
+test "slides of different lines aren't joined, and nor are two with a move between them" {
+  tab = played(1, [row(0, 1), column(0, -1)])
+  expect move_count(tab) == "2"
+  click(tab, "Restart")
+  for move in [row(0, 1), row(2, 1), row(0, 1)] { drag(tab, move) }
+  expect move_count(tab) == "3" and stars_shown(tab) == 1
+}
+
+test "a leak's chain goes by the joined count, and is taken back whole" {
+  tab = played(1, [row(1, -1), row(1, -1)])
+  expect move_count(tab) == "1" and tab.has_text(css(".leak h3"), "Pip heard about the party!")
+  expect tab.texts(css(".chain b, .chain small"))
+    == ["Ada", "knew", "Bea", "move 1", "Pip", "move 1"]
+  click(tab, "Take it back")
+  expect move_count(tab) == "0"
+}
+
+test "a dead end's card and hint go by the joined count" {
+  set_time_limit(120s)
+  tab = played(5, [row(1, 2), row(1, -1)])
+  expect move_count(tab) == "1" and tab.texts(css("#spoiling-move")) == ["Since move 1"]
+  for _ in 0..2 { drag(tab, column(2, 1)) }
+  expect move_count(tab) == "2"
+  tab.click("Hint")
+  expect tab.texts(css("#news")) == ["This game can’t be won. Undo 2 moves and ask again."]
+  click(tab, "Go back")
+  expect move_count(tab) == "0"
+}
+
+test "a game that was kept before there were nudges opens with the moves that it had" {
+  tab = open_level(5)
+  slide = `{"line": {"axis": "row", "index": 2}, "distance": 1}`
+  tab.store(:local, "game/level-5", "\{\"moves\": [{slide}, {slide}]}")
+  tab.reload()
+  expect move_count(tab) == "2" and drawn(tab).ends_with("/ . ada . .")
+  click(tab, "Undo")
+  expect move_count(tab) == "1" and drawn(tab).ends_with("/ ada . . .")
+}
+
+test "a junk drawer takes nudges too" {
+  tab = open_tab("/?day=2027-01-08")
+  for distance in [2, 1] { drag(tab, row(2, distance)) }
+  expect move_count(tab) == "1" and drawn(tab).contains("/ . pip . edie /")
+}
+
+test "sliding on from where someone was told is a new move, so that nobody forgets" {
+  tab = played(5, [row(2, -1), row(2, -1)])
+  expect move_count(tab) == "2" and who_knows_of_party(tab) == ["Ada", "Cleo"]
+  expect drawn(tab) == "pip gus . bea / . . cleo . / . ada . ."
+}
+
+test "a nudged line glides on from where it lay" {
+  tab = played(5, [row(2, 1)])
+  tap(tab, 2.0, 0.0)
+  point(tab, 2.0, 1.0)
+  tab.pointer_down()
+  tab.pointer_up()
+  expect move_count(tab) == "1" and drawn(tab).ends_with("/ ada . . .")
+  wait(1s)
+  expect drawn(tab).ends_with("/ . ada . .")
+}
