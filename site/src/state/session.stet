@@ -1,11 +1,11 @@
 // One sitting at a level, and how its changes are shown.
-import ../rules/dead_end { dead_end_after }
+import ../rules/dead_end { dead_end_after, dead_end_of }
 import ../rules/drawer { Move }
 import ../rules/game { Game }
 import ../rules/hint { Hint, hint_for }
 import ../rules/level { Level }
 import ../rules/sitting { Sitting }
-import ../rules/whispers { Whisper }
+import ../rules/whispers { Whisper, as_of }
 import ../views/scene { Scene }
 import ./playback { playback }
 import ./gliding { slip }
@@ -25,20 +25,28 @@ pub helper session(level: Level, kept_moves: [Move], motion: slip, on.change: Ga
 
   pub live game = @sitting.game
   live moves = @game.moves
-  live talk = playback(@game)
+
+  // The game as the latest slide found it, if that was a nudge and nothing has changed since.
+  var before_nudge: Game? = none
+  pub live is_nudged = @before_nudge is not none
+
+  live said_before = @before_nudge?.log else as_of(@game.log, @moves.size - 1)
+  live talk = playback(@game, @said_before)
 
   // Its move is shown in place of the latest.
   pub var recalled: Memory? = none
 
   pub var hint: Hint? = none
 
-  // What comes of a move is held back until its talk has been shown.
-  live moves_shown = if @talk.is_over { @moves.size } else { @moves.size - 1 }
-
-  pub live dead_end = if @game.outcome() == :playing {
-    dead_end_after(@game, @moves_shown)
-  } else {
+  // What comes of a slide is held back until its talk has been shown.
+  pub live dead_end = if @game.outcome() != :playing {
     none
+  } else if @talk.is_over {
+    dead_end_of(@game)
+  } else if @before_nudge is some(before) {
+    dead_end_of(before)
+  } else {
+    dead_end_after(@game, @moves.size - 1)
   }
 
   pub live way_back = @dead_end?.way_back(@moves.size, @sitting.undos_left)
@@ -46,7 +54,7 @@ pub helper session(level: Level, kept_moves: [Move], motion: slip, on.change: Ga
   pub live scene = if @talk.is_over {
     Scene.at_rest(@game, @recalled?.move_number() else @moves.size)
   } else {
-    Scene.talking(@game, @talk.heard, @talk.in_flight)
+    Scene.talking(@game, @said_before, @talk.heard, @talk.in_flight)
   }
 
   pub live can_undo = @sitting.can_undo()
@@ -55,10 +63,14 @@ pub helper session(level: Level, kept_moves: [Move], motion: slip, on.change: Ga
   pub fn play(move: Move) {
     if @game.drawer().is_full_turn(move) { return motion.absorb(move) }
     if not @game.allows(move) { return motion.let_go() }
-    before = copy @moves
+    before = copy @game
     @sitting.play(move)
-    after_step(before)
-    if @moves.size == before.size { show_slide(move) }
+    after_step(before.moves)
+    if @moves.size == before.moves.size {
+      @before_nudge = before
+      show_slide(move)
+    }
+
     if @game.outcome() == :won { on.win(@game) }
   }
 
@@ -97,6 +109,7 @@ pub helper session(level: Level, kept_moves: [Move], motion: slip, on.change: Ga
   fn show_change(before: [Move]) {
     @recalled = none
     @hint = none
+    @before_nudge = none
     @talk.skip_to_end()
     if @moves.size == before.size + 1 {
       show_slide(@moves[before.size])

@@ -15,6 +15,8 @@ fn click(tab: BrowserTab, label: Str) {
   wait(3s)
 }
 
+fn remark(tab: BrowserTab) -> Text { tab.texts(css("#news")).join("") }
+
 fn stars_shown(tab: BrowserTab) -> Int { tab.count(css(".win .earned")) }
 
 fn who_knows_of_party(tab: BrowserTab) -> List<Text> {
@@ -24,6 +26,7 @@ fn who_knows_of_party(tab: BrowserTab) -> List<Text> {
 test "a slide that stops short is put right in the same move, and earns three stars" {
   tab = played(1, [row(0, 1), row(0, 1)])
   expect move_count(tab) == "1" and stars_shown(tab) == 3 and tab.texts(css("#best")) == ["1"]
+  expect remark(tab) == "Bea heard about the party. Still move 1."
 }
 
 test "drags, keys and taps all nudge, in either direction and many times running" {
@@ -31,10 +34,12 @@ test "drags, keys and taps all nudge, in either direction and many times running
   tab = played(4, [column(3, 1)])
   tab.focus(css("#board"))
   press_all(tab, "left space down space")
-  expect move_count(tab) == "1"
+  expect move_count(tab) == "1" and remark(tab) == "Nobody heard anything new. Still move 1."
   drag(tab, row(0, 1))
+  expect remark(tab) == "Nobody heard anything new."
   for column_index in [0.0, 2.0] { tap(tab, 0.0, column_index) }
   expect move_count(tab) == "2" and drawn(tab) == "ada . pip . / . . . edie / . dot cleo bea"
+  expect remark(tab) == "Nobody heard anything new. Still move 2."
   drag(tab, row(0, -1))
   expect move_count(tab) == "2" and stars_shown(tab) == 3
 }
@@ -49,7 +54,7 @@ test "a nudge follows an Undo, a Redo or a reload, and is undone and redone with
   click(tab, "Undo")
   expect move_count(tab) == "0" and drawn(tab) == "pip gus . bea / . . cleo . / . . . ada"
   click(tab, "Redo")
-  expect move_count(tab) == "1" and drawn(tab) == joined
+  expect move_count(tab) == "1" and drawn(tab) == joined and not remark(tab).contains("Still")
   if each(true, false) { tab.reload() }
   drag(tab, row(2, 1))
   expect move_count(tab) == "1" and drawn(tab) == "pip gus . bea / . . cleo . / . . ada ."
@@ -85,10 +90,11 @@ test "a dead end's card and hint go by the joined count" {
   set_time_limit(120s)
   tab = played(5, [row(1, 2), row(1, -1)])
   expect move_count(tab) == "1" and tab.texts(css("#spoiling-move")) == ["Since move 1"]
+  expect remark(tab).ends_with("the cake. Still move 1. It’s a dead end since move 1.")
   for _ in 0..2 { drag(tab, column(2, 1)) }
   expect move_count(tab) == "2"
   tab.click("Hint")
-  expect tab.texts(css("#news")) == ["This game can’t be won. Undo 2 moves and ask again."]
+  expect remark(tab) == "This game can’t be won. Undo 2 moves and ask again."
   click(tab, "Go back")
   expect move_count(tab) == "0"
 }
@@ -113,6 +119,7 @@ test "sliding on from where someone was told is a new move, so that nobody forge
   tab = played(5, [row(2, -1), row(2, -1)])
   expect move_count(tab) == "2" and who_knows_of_party(tab) == ["Ada", "Cleo"]
   expect drawn(tab) == "pip gus . bea / . . cleo . / . ada . ."
+    and not remark(tab).contains("Still")
 }
 
 test "a nudged line glides on from where it lay" {
@@ -124,4 +131,37 @@ test "a nudged line glides on from where it lay" {
   expect move_count(tab) == "1" and drawn(tab).ends_with("/ ada . . .")
   wait(1s)
   expect drawn(tab).ends_with("/ . ada . .")
+}
+
+test "a nudge's talk is shown in flight, and its dead end waits for that" {
+  tab = played(5, [row(1, 2)])
+  tab.focus(css("#board"))
+  for key in "down space left space".words() { tab.press(key) }
+  wait(300ms)
+  expect move_count(tab) == "1" and tab.count(css(".flight")) > 0
+  expect who_knows_of_party(tab) == ["Ada"] and tab.count(css(".dead-end, .out_of_reach")) == 0
+  wait(3s)
+  expect who_knows_of_party(tab) == ["Ada", "Bea", "Cleo"] and tab.count(css(".dead-end")) == 1
+}
+
+test "what the move had already told stays known through a nudge, and isn't told again" {
+  tab = played(4, [column(1, 1)])
+  tab.focus(css("#board"))
+  for key in "right space down space".words() { tab.press(key) }
+  expect move_count(tab) == "1" and who_knows_of_party(tab) == ["Ada", "Dot"]
+
+  // Ada still lies beside Dot, but only Cleo has anything to hear from her.
+  wait(300ms)
+  expect tab.count(css(".flight")) == 1 and who_knows_of_party(tab) == ["Ada", "Dot"]
+  wait(400ms)
+  expect who_knows_of_party(tab) == ["Ada", "Cleo", "Dot"]
+}
+
+test "the card and the marks stay while the spoiling move is nudged" {
+  tab = played(5, [row(1, 2), column(3, 1)])
+  expect tab.texts(css("#spoiling-move")) == ["Since move 2"]
+  tab.focus(css("#board"))
+  for key in "left space down space".words() { tab.press(key) }
+  expect move_count(tab) == "2" and tab.texts(css("#spoiling-move")) == ["Since move 2"]
+  expect tab.count(css("[data-utensil=gus] .out_of_reach")) == 1
 }

@@ -13,6 +13,11 @@ pub view Help(on.close) {
       "A move slides one row or column as far as you like, and it wraps at the ends. Then everyone "
       "in the drawer talks to those above, below and beside them. Nobody ever forgets."
     </p>
+    <p>
+      <b>"Sliding the same line again is a nudge,"</b>
+      " and it’s still the same move. It’s a new move if the line goes back to where that move found "
+      "it, or if the stop on the way made a difference to who heard what."
+    </p>
     <ul class="cast">
       <Role utensil={:pip} mood={:dreamy} title="Pip mustn’t find out.">
         "It’s her party. She’s a spoon like any other, so keep her away from those who know."

@@ -16,3 +16,9 @@ test "the rules explain each kind of dead end" with test_tabs {
     each("dead end", "buried", "tangled", "cornered", "Out of reach"),
   )
 }
+
+test "the rules explain the nudge" with test_tabs {
+  tab = open_tab("/")
+  tab.click("How to play")
+  expect tab.has_text(css("dialog"), "same line again is a nudge, and it’s still the same move.")
+}

@@ -30,6 +30,12 @@ pub view Play(level: Level, id: Str, number: Int?, caption: Str, onward: Onward)
   )
   live grip = hand(@play, @motion)
 
+  live latest = if @play.is_nudged {
+    "{news(@play.game)} Still move {@play.game.moves.size}."
+  } else {
+    news(@play.game)
+  }
+
   live remark = if @play.hint is some(hint) {
     advice(hint)
   } else if @play.recalled is some(:link(link)) {
@@ -37,9 +43,9 @@ pub view Play(level: Level, id: Str, number: Int?, caption: Str, onward: Onward)
   } else if @play.recalled is some(:spoiling(move_number)) {
     "This is the drawer just after move {move_number}, which led to the dead end."
   } else if @play.dead_end is some(found) {
-    "{news(@play.game)} It’s a dead end since move {found.spoiling_move}."
+    "{@latest} It’s a dead end since move {found.spoiling_move}."
   } else {
-    news(@play.game)
+    @latest
   }
 
   var keys = shortcuts.Listener()

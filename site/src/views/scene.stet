@@ -21,14 +21,14 @@ pub data Scene {
   chains: List<List<Whisper>> = [],
 }
 
-pub fn Scene.talking(game: Game, heard: [Whisper], in_flight: [Whisper]) -> Scene {
+pub fn Scene.talking(game: Game, said_before: [Whisper], heard: [Whisper], in_flight: [Whisper]) -> Scene {
   Scene {
     level: game.level,
     drawer: game.drawer(),
     move_number: game.moves.size,
     log: heard,
     in_flight,
-    out_of_reach: marked_goals(game, game.moves.size - 1),
+    out_of_reach: marked_goals(game, said_before),
   }
 }
 
@@ -39,15 +39,15 @@ pub fn Scene.at_rest(game: Game, move_number: Int) -> Scene {
     drawer: game.drawers[move_number],
     move_number,
     log: as_of(game.log, move_number),
-    out_of_reach: marked_goals(game, move_number),
+    out_of_reach: marked_goals(game, as_of(game.log, move_number)),
     outcome: game.outcome(),
     chains: leaks(game),
   }
 }
 
 // A leak replaces a dead end's marks, even in its earlier moments.
-fn marked_goals(game: Game, move_number: Int) -> List<Fact> {
-  if game.outcome() == :playing { lost_goals(game.level, as_of(game.log, move_number)) } else { [] }
+fn marked_goals(game: Game, log: [Whisper]) -> List<Fact> {
+  if game.outcome() == :playing { lost_goals(game.level, log) } else { [] }
 }
 
 // Whether there's a leak in which this utensil had no part.
