@@ -1,7 +1,8 @@
 import ./dead_end { WayBack, dead_end_of, no_win_after_dead_end, was_dead_end }
 import ./drawer { Move }
 import ./game { Game, leads_to }
-import ./solver { shortest_win }
+import ./nudge { nudged }
+import ./solver { needs_at_least, shortest_win }
 
 // Each further move makes a search some 30 times as slow, so it goes past this only while the third
 // star may be within reach.
@@ -30,6 +31,9 @@ pub fn hint_for(game: Game, undos_left: Int) -> Hint? {
       }
     }
   }
+
+  // That goes for three stars that would take a nudge too.
+  claim if result is some(:go_back(_) | :start_over) { no_nudge_is_perfect(game) }
 
   // At a dead end, and nowhere else, it says that the game can't be won, which is true.
   claim (result is some(:dead_end(_)))
@@ -61,10 +65,36 @@ pub fn hint_for(game: Game, undos_left: Int) -> Hint? {
   solution = game.level.solution
   on_track = moves_on_track(game)
   if on_track == game.moves.size { return :slide(solution[on_track], solution.size - on_track) }
-  depth = max(usual_depth, solution.size - game.moves.size)
-  if shortest_win(game, depth) is some(way) { return :slide(way[0], way.size) }
+  to_spare = solution.size - game.moves.size
+  found = shortest_win(game, max(usual_depth, to_spare))
+  if found is some(way) and way.size <= to_spare { return :slide(way[0], way.size) }
+  if perfect_nudge(game) is some((slide, moves_after)) { return :slide(slide, moves_after + 1) }
+  if found is some(way) { return :slide(way[0], way.size) }
   astray = game.moves.size - on_track
   if astray <= undos_left { :go_back(astray) } else { :start_over }
+}
+
+// Whether none of the different slides is a nudge after which three stars can be earned.
+spec fn no_nudge_is_perfect(game: Game) -> Bool {
+  every slide in game.drawer().all_moves() {
+    if nudged(game, slide) returns some(joined) {
+      needs_at_least(joined, game.level.solution.size - game.moves.size + 1)
+    }
+  }
+}
+
+// A nudge that keeps three stars within reach, and how many moves they then take.
+fn perfect_nudge(game: Game) -> (Move, Int)? {
+  claim if result is none { no_nudge_is_perfect(game) }
+
+  to_spare = game.level.solution.size - game.moves.size
+  if to_spare < 0 { return none }
+  for slide in game.drawer().all_moves() {
+    joined = nudged(game, slide) else continue
+    if shortest_win(joined, to_spare) is some(way) { return (slide, way.size) }
+  }
+
+  none
 }
 
 // How many of the first moves match the level's solution. This compares the drawers, since a line

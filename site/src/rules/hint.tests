@@ -1,6 +1,20 @@
 import random
 import ../levels/chapters { levels }
 import ./drawer { column, row }
+import ./sitting { Sitting }
+
+// Makes the hinted slides as the page does, nudges and all.
+fn after_hints(game: Game, promised: Int) -> Game {
+  var sitting = Sitting.resume(game.level, game.moves)
+  for left in reverse 1..=promised {
+    hint = hint_for(sitting.game, sitting.undos_left)
+    some(:slide(move, moves_left)) = hint else panic("the hints ran out")
+    expect moves_left == left
+    sitting.play(move)
+  }
+
+  sitting.game
+}
 
 test "the solution still counts if its line goes the other way round" {
   level = levels[23]
@@ -27,13 +41,19 @@ test "after any wandering, following the hints wins when they say that it will" 
   }
 
   some(:slide(_, promised)) = hint_for(game, game.moves.size) else panic("going back didn't help")
-  for left in reverse 1..=promised {
-    some(:slide(move, moves_left)) = hint_for(game, game.moves.size) else panic("the hints ran out")
-    expect moves_left == left
-    game.play(move)
-  }
+  expect after_hints(game, promised).outcome() == :won
+}
 
-  expect game.outcome() == :won
+test "a first slide that's a spot off is put right by the hints, for three stars" {
+  set_time_limit(120s)
+  level = levels[each(0..levels.size)]
+  first = level.solution[0]
+  off = each(-1, 1)
+  game = Game.replay(level, [Move { ..first, distance: first.distance + off }])
+  if nudged(game, Move { ..first, distance: -off }) is none { return }
+  some(:slide(_, promised)) = hint_for(game, 1) else panic("it was sent back")
+  won = after_hints(game, promised)
+  expect won.outcome() == :won and level.stars(won.moves.size) == 3
 }
 
 test "a first move that's as good as the solution's is followed up, in a five-move level" {

@@ -50,3 +50,10 @@ test "a hint says to Restart just when Undo can't go back far enough" {
   for key in ["r", "h"] { tab.press(key) }
   expect tab.texts(css("#news")) == ["Slide row 3 right by 2, and you can finish in 2 more."]
 }
+
+test "a hint gives the nudge that earns three stars" {
+  tab = open_level(4)
+  drag(tab, column(3, 1))
+  tab.click("Hint")
+  expect tab.texts(css("#news")) == ["Slide column 4 down by 1, and you can finish in 1 more."]
+}
