@@ -1,6 +1,8 @@
 // When a game is at a dead end, and which move spoiled it.
 import ./drawer { Drawer, Move, are_alike }
 import ./game { Game, agree_at, leads_to, outcome_of }
+import ./level { Fact }
+import ./nudge { nudged }
 import ./reach { Obstacle, is_out_of_reach, lost_goals, obstacles, stays_out_of_reach }
 import ./solver { has_true_count }
 import ./talk { talk }
@@ -63,6 +65,38 @@ pub proof fn no_win_after_dead_end(game: Game, m: Int) {
       same_dead_ends(game, later, m)
       dead_end_lasts(later, m, later.moves.size)
       prove as_of(later.log, later.moves.size) == later.log
+    }
+  }
+}
+
+// Nor is a nudge a way out, even of the spoiling move.
+pub proof fn no_way_out_by_nudge(game: Game, slide: Move) {
+  require was_dead_end(game, game.moves.size)
+  claim if nudged(game, slide) returns some(joined) {
+    was_dead_end(joined, joined.moves.size) or joined.outcome() == :leaked
+  }
+
+  count = game.moves.size
+  if nudged(game, slide) returns some(joined) {
+    prove as_of(game.log, count) == game.log
+    prove as_of(joined.log, count) == joined.log
+    at_rest = game.drawer().after(slide)
+    prove talk(at_rest, game.log, count + 1) returns _
+    as_new_move = talk(at_rest, game.log, count + 1)
+    prove outcome_of(game.level, joined.log) == outcome_of(game.level, as_new_move)
+    prove every goal: Fact {
+      is_out_of_reach(game.level, joined.log, goal)
+        == is_out_of_reach(game.level, as_new_move, goal)
+    }
+
+    prove every goal in game.level.must_learn {
+      if is_out_of_reach(game.level, game.log, goal) {
+        is_out_of_reach(game.level, joined.log, goal) or joined.outcome() == :leaked
+      }
+    } by {
+      if is_out_of_reach(game.level, game.log, goal) {
+        stays_out_of_reach(game.level, at_rest, game.log, as_new_move, count + 1, goal)
+      }
     }
   }
 }

@@ -165,8 +165,14 @@ pub fn Game.replay(level: Level, moves: [Move]) -> Game {
 pub fn Game.before_latest_move(self) -> Game {
   require not @moves.is_empty()
   claim identical(result.level, @level) and result.moves == @moves[..@moves.size - 1]
+  claim result.outcome() == :playing and result.log == as_of(@log, @moves.size - 1)
+  claim identical(result.drawer(), @drawers[@moves.size - 1])
 
   count = @moves.size - 1
+  prove every m in 0..=count { as_of(as_of(@log, count), m) == as_of(@log, m) } by {
+    earlier_talk_is_kept(@log, m, count)
+  }
+
   Game {
     level: copy @level,
     moves: @moves[..count],
@@ -212,7 +218,11 @@ pub fn Game.allows(self, move: Move) -> Bool {
 pub fn Game.play(edit self, move: Move) {
   claim terminates
   claim if old @allows(move) { @moves == old @moves + [move] } else { identical(self, old self) }
-  claim if old @allows(move) { @drawer() == old @drawer().after(move) }
+  claim if old @allows(move) { identical(@drawer(), old @drawer().after(move)) }
+  claim if old @allows(move) {
+    talk(@drawer(), old @log, @moves.size) returns _
+      and @log == talk(@drawer(), old @log, @moves.size)
+  }
 
   // Nobody forgets a rumor.
   claim every utensil: Utensil, rumor: Rumor {

@@ -22,8 +22,7 @@ pub helper playback(game: Game, said_before: [Whisper]) {
 
   pub live is_over = @hop is none
 
-  pub live heard =
-    game.log.filter(whisper => hop_of(whisper) < max(@hop else Int.max_value(), 1))
+  pub live heard = game.log.filter(whisper => hop_of(whisper) < max(@hop else Int.max_value(), 1))
 
   pub live in_flight = game.log.filter(whisper => @hop != 0 and @hop == hop_of(whisper))
 

@@ -21,7 +21,12 @@ pub data Scene {
   chains: List<List<Whisper>> = [],
 }
 
-pub fn Scene.talking(game: Game, said_before: [Whisper], heard: [Whisper], in_flight: [Whisper]) -> Scene {
+pub fn Scene.talking(
+  game: Game,
+  said_before: [Whisper],
+  heard: [Whisper],
+  in_flight: [Whisper],
+) -> Scene {
   Scene {
     level: game.level,
     drawer: game.drawer(),

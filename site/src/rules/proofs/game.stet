@@ -9,6 +9,17 @@ proof fn later_talk_is_left_out(before: [Whisper], after: [Whisper], move_number
   prove after == before + after[before.size..]
 }
 
+proof fn earlier_talk_is_kept(log: [Whisper], earlier: Int, later: Int) {
+  require earlier <= later
+  claim as_of(as_of(log, later), earlier) == as_of(log, earlier)
+  decreases log.size
+
+  if log.size > 0 {
+    earlier_talk_is_kept(log[..log.size - 1], earlier, later)
+    prove log == log[..log.size - 1] + [log[log.size - 1]]
+  }
+}
+
 // Two games that begin with the same moves have the same drawer and the same record after each.
 pub proof fn agree_at(game: Game, later: Game, move_number: Int) {
   require leads_to(game, later) and 0 <= move_number <= game.moves.size
