@@ -14,10 +14,7 @@ proof fn earlier_talk_is_kept(log: [Whisper], earlier: Int, later: Int) {
   claim as_of(as_of(log, later), earlier) == as_of(log, earlier)
   decreases log.size
 
-  if log.size > 0 {
-    earlier_talk_is_kept(log[..log.size - 1], earlier, later)
-    prove log == log[..log.size - 1] + [log[log.size - 1]]
-  }
+  if log.size > 0 { earlier_talk_is_kept(log[..log.size - 1], earlier, later) }
 }
 
 // Two games that begin with the same moves have the same drawer and the same record after each.

@@ -4,15 +4,6 @@ part of nudge
 proof fn whole_turns_add_nothing(a: Int, b: Int, length: Int) {
   require length >= 1
   claim (a % length + b % length).floor_mod(length) == (a + b).floor_mod(length)
-
-  prove a + b == a % length + b % length + (a / length + b / length) * length
-
-  turns_add_nothing(a % length + b % length, a / length + b / length, length)
-}
-
-proof fn turns_add_nothing(distance: Int, turns: Int, length: Int) {
-  require length >= 1
-  claim (distance + turns * length).floor_mod(length) == distance.floor_mod(length)
 }
 
 proof fn ends_where_the_slide_does(game: Game, slide: Move, joined: Game, at_rest: Drawer) {
@@ -29,10 +20,6 @@ proof fn ends_where_the_slide_does(game: Game, slide: Move, joined: Game, at_res
   claim identical(joined.drawer(), at_rest)
 
   found = game.drawers[last]
-  prove found.after(game.moves[last]) returns _
-  prove identical(found.after(game.moves[last]), game.drawer())
-  prove found.after(joined.moves[last]) returns _
-  prove identical(found.after(joined.moves[last]), joined.drawer())
   slides_add_up(found, game.moves[last], slide, joined.moves[last])
 }
 
@@ -56,32 +43,12 @@ proof fn slides_add_up(drawer: Drawer, first: Move, second: Move, whole: Move) {
       place = if whole.line.axis == :row { spot.column } else { spot.row }
       ((place + first.distance).floor_mod(length) + second.distance).floor_mod(length)
         == (place + whole.distance).floor_mod(length)
-    } by {
-      place = if whole.line.axis == :row { spot.column } else { spot.row }
-      steps_add_up(place, first.distance, second.distance, whole.distance, length)
     }
 
     prove one.spots.keys() == other.spots.keys()
     prove every i in 0..one.spots.size { one.spots.entry_list()[i] == other.spots.entry_list()[i] }
     prove one.spots.entry_list() == other.spots.entry_list()
   }
-}
-
-proof fn steps_add_up(place: Int, first: Int, second: Int, whole: Int, length: Int) {
-  require length >= 1 and whole.floor_mod(length) == (first + second).floor_mod(length)
-  claim ((place + first).floor_mod(length) + second).floor_mod(length)
-    == (place + whole).floor_mod(length)
-
-  turns_add_nothing(
-    (place + first).floor_mod(length) + second,
-    (place + first).floor_div(length),
-    length,
-  )
-  turns_add_nothing(
-    place + whole,
-    (first + second).floor_div(length) - whole.floor_div(length),
-    length,
-  )
 }
 
 proof fn numbering_changes_no_talk(drawer: Drawer, log: [Whisper], a: Int, b: Int) {
