@@ -52,8 +52,11 @@ test "a hint says to Restart just when Undo can't go back far enough" {
 }
 
 test "a hint gives the nudge that earns three stars" {
-  tab = open_level(4)
-  drag(tab, column(3, 1))
+  // Without a nudge, there's no way from here that's short enough for a hint.
+  tab = open_level(23)
+  drag(tab, row(1, 2))
   tab.click("Hint")
-  expect tab.texts(css("#news")) == ["Slide column 4 down by 1, and you can finish in 1 more."]
+  expect tab.texts(css("#news")) == ["Slide row 2 right by 1, and you can finish in 4 more."]
+  drag(tab, row(1, 1))
+  expect tab.texts(css("#move-count")) == ["1"]
 }

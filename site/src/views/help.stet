@@ -16,7 +16,7 @@ pub view Help(on.close) {
     <p>
       <b>"Sliding the same line again is a nudge,"</b>
       " and it’s still the same move. It’s a new move if the line goes back to where that move found "
-      "it, or if the stop on the way made a difference to who heard what."
+      "it, or if the stop on the way made a difference to who heard what from whom."
     </p>
     <ul class="cast">
       <Role utensil={:pip} mood={:dreamy} title="Pip mustn’t find out.">
