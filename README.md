@@ -124,7 +124,13 @@ site/src/rules, unless another folder is named.
   Nobody is lost, falls out or lands on anyone else. A slide is a move just when the game is on,
   its line is in the drawer, and it doesn't go a whole number of times round. Two utensils touch
   just when they're one step apart. (drawer.stet, game.stet)
-- **Nobody forgets.** A move takes no rumor from anyone, and never rewrites the record. (game.stet)
+- **Nobody forgets.** A move takes no rumor from anyone, and never rewrites the record. After a
+  nudge too, all that was said is still in the record, with its teller and its move. (game.stet,
+  sitting.stet)
+- **A nudge changes only the count.** A slide is joined just when the rules above say so, and only to
+  the latest move, of the same line. The cutlery then lies, everyone knows, and each fork's newest
+  is, just as after a new move. A joined game is one that whole moves could make, so all that's said
+  here of games goes for it too. (nudge.stet, sitting.stet)
 - **Exactly the union.** After a move, a nestled spoon knows a rumor if and only if some member of
   its group, of whatever shape, knew it before. (game.stet, nestling.stet)
 - **Forks and knives.** Anyone who isn't nestled learns exactly what the spoons beside them know, and
@@ -141,7 +147,8 @@ site/src/rules, unless another folder is named.
 - **Undo leaves no trace.** Two games with the same level and moves are the same in every way, and
   replaying a game's first moves gives it as it stood then. Restart leaves no moves. An Undo right
   after a move or a Restart gives back the very game from before it, and so does a Redo right after
-  an Undo. (game.stet, sitting.stet)
+  an Undo. An Undo right after a nudge gives the game from before the joined move, and a nudge leaves
+  nothing to redo. (game.stet, sitting.stet)
 - **A game comes back as it was left.** Resuming from the moves of any game but a win gives that very
   game, with the same drawers and the same record of talk, and nothing to redo. Any other moves give
   a fresh start, so no win comes back. That storage gives back the moves that were made is only
@@ -159,18 +166,19 @@ site/src/rules, unless another folder is named.
 - **The third star** goes to a win just when no win is shorter, in any level whose count is true.
   That's one whose solution wins, and that can't be won in fewer moves. (solver.stet, level.stet)
 - **A game that can still be won is never called a dead end.** Once a game is at one, it stays there
-  until it leaks, and no way of playing on wins. So no level whose count is true has one at its start
-  or on any way to a win. (dead_end.stet)
+  until it leaks, whether by moves or by nudges, and no way of playing on wins. So no level whose
+  count is true has one at its start or on any way to a win. (dead_end.stet)
 - **A dead end is found just when the rules above give one,** after any move. Its spoiling move is the
   first after which there was one, and it's put down to being cornered only if every move leaks.
-  This and the last, and the claims on hints, use Stet's model of Maps, which leaves out their hash
-  tables. (dead_end.stet)
+  This and the last, and the claims on hints, nudges and Undo, use Stet's model of Maps, which leaves
+  out their hash tables. (dead_end.stet)
 - **The reasons are true and whole.** They cover just the goals that are out of reach. A buried rumor's
   names just the forks that have heard it, each with its newest. A tangled one's names just the spoons
   who know it, each with all that it knows and the listener must never hear. Their order, their
   grouping and the card's words are only tested. (reach.stet)
 - **A hint doesn't spoil a perfect game.** There's one just while the game is on. It never says to
-  undo or Restart while three stars can still be earned, or to undo more moves than were made.
+  undo or Restart while three stars can still be earned, by playing on or by one nudge and then
+  playing on, or to undo more moves than were made. Each nudge is tried by its shorter way round.
   (hint.stet)
 - **A hint asks for no more Undos than are left,** and for a Restart only when they're too few to
   get back to the solution or out of a dead end. It says that a game can't be won just at a dead end,
@@ -197,13 +205,14 @@ site/src/rules, unless another folder is named.
 - Who is a spoon, a fork or a knife, that a spoon is nestled when it touches another, that to know a
   rumor is to have heard it in the record, and the count to beat. Those are definitions that the
   claims share with the code. Also that the plan lists rumors in their table's order.
-- Which game a longer run of Undo and Redo comes to, which is compared with a list of whole games,
-  and the limit of 1,000 steps. That goes for Undo in a resumed game too, and for "Go back" being the
-  same as that many Undos.
+- Which game a longer run of nudges, Undo and Redo comes to, which is compared with a list of whole
+  games, and the limit of 1,000 steps. That goes for Undo in a resumed game too, and for "Go back"
+  being the same as that many Undos.
 - That each change of a game is kept under its own drawer's name, and that a damaged or unsaved game
   costs nothing else.
 - That a hinted slide is one that the rules allow, and that following the hints wins when they say
-  that it will.
+  that it will. Also that the hints put right a first slide that's a spot off, for three stars,
+  wherever a nudge can.
 - That a junk drawer has no needless goal, and that each day gets its own and not the spare.
 - All that the page shows and does, including that it hands the rules the right moves, and saves
   every win, under the right level's name. Page tests read back the drawing, the plan, the chain, a
@@ -217,7 +226,7 @@ site/src/rules, unless another folder is named.
 
 | In site/src | |
 |-|-|
-| rules/ | The game, Undo, dead ends, bests and the solver, with their claims, and no vars or views |
+| rules/ | The game, nudges, Undo, dead ends, bests and the solver, with their claims, and no vars or views |
 | rules/proofs/ | The lemmas, which a reader of the claims can skip |
 | levels/ | The four chapters, and the dealer of the junk drawer |
 | state/ | How a sitting is shown, the hand that moves, the pace of the talk, progress, kept games and sound |
