@@ -78,7 +78,7 @@ goes for any way of sliding, any number of times, and after an Undo, a Redo or a
 - Stars, bests, chains, dead ends and the menu go by the joined count. Undo and Redo take the joined
   move whole, and a nudge leaves nothing to redo. A kept game's moves are never joined as it opens.
 - A slide that brings the line back to where the latest move found it is a new move.
-- **A nudge changes the count, and never the talk.** *The ticket doesn't say what becomes of what was
+- **A nudge spreads what a new move would.** *The ticket doesn't say what becomes of what was
   heard where the line first stopped. A joined move talks only where it ends, but the brief says that
   nobody forgets, that a chain is the actual one, and that a fork passes on only its newest. So a
   slide is a new move, as it always was, if joining it would*
@@ -117,8 +117,12 @@ back to before the spoiling move doesn't always give one that can be won.
 
 ## What's proved
 
-These hold for every drawer and every move, in the calls that return. The claims are in
-site/src/rules, unless another folder is named.
+These hold for every drawer and every move, unless the code panics or never ends. They're about the
+rules: what the page shows, and what it saves and reads back, are only tested. "The record" is a
+game's list of who told what to whom, and on which move.
+
+The claims are in site/src/rules, unless another folder is named. Those on dead ends, hints, nudges
+and Undo trust Stet's model of Maps, which leaves out their hash tables.
 
 - **Sliding.** A move shifts its line by its distance, with wrapping, and leaves the rest alone.
   Nobody is lost, falls out or lands on anyone else. A slide is a move just when the game is on,
@@ -127,14 +131,16 @@ site/src/rules, unless another folder is named.
 - **Nobody forgets.** A move takes no rumor from anyone, and never rewrites the record. After a
   nudge too, all that was said is still in the record, with its teller and its move. (game.stet,
   sitting.stet)
-- **A nudge changes only the count.** A slide is joined just when the rules above say so, and only to
-  the latest move, of the same line. The cutlery then lies, everyone knows, and each fork's newest
-  is, just as after a new move. A joined game is one that whole moves could make, so all that's said
-  here of games goes for it too. (nudge.stet, sitting.stet)
+- **A nudge spreads what a new move would.** The places, what everyone knows and each fork's newest
+  rumor are the same as after a new move. But where two neighbors could have told someone, a nudge
+  may name the other one. A slide is joined just when the rules above say so, and only to the latest
+  move, of the same line. All that's said here of games goes for joined games too. (nudge.stet,
+  sitting.stet)
 - **Exactly the union.** After a move, a nestled spoon knows a rumor if and only if some member of
   its group, of whatever shape, knew it before. (game.stet, nestling.stet)
-- **Forks and knives.** Anyone who isn't nestled learns exactly what the spoons beside them know, and
-  the newest rumor of each fork beside them. Nothing comes from a knife. (talk.stet)
+- **Forks and knives.** Anyone who isn't nestled learns exactly what the spoons beside them knew
+  before the move or have just pooled, and the newest rumor of each fork beside them. Nothing comes
+  from a knife. (talk.stet)
 - **A fork's newest rumor** starts as the last that the level lists for it. After a move, it's the
   last in the table of rumors of those that the fork has just learned. If it has learned none, its
   newest stays, whatever it has heard again. (game.stet, whispers.stet)
@@ -150,50 +156,50 @@ site/src/rules, unless another folder is named.
   an Undo. An Undo right after a nudge gives the game from before the joined move, and a nudge leaves
   nothing to redo. (game.stet, sitting.stet)
 - **A game comes back as it was left.** Resuming from the moves of any game but a win gives that very
-  game, with the same drawers and the same record of talk, and nothing to redo. Any other moves give
-  a fresh start, so no win comes back. That storage gives back the moves that were made is only
-  tested. (sitting.stet)
-- **A best is a win.** The rule for bests changes one only for a won game, only under the name that
-  it's given, and never for the worse. Nothing writes to storage but the saving of a win, the
-  keeping of a game and the sound switch. That saving a win goes by the rule, and that keeping a game
-  leaves the bests alone, are only tested. (bests.stet, ../app.stet)
+  game, with the same drawers and the same record, and nothing to redo. Any other moves give a fresh
+  start, so no win comes back. (sitting.stet)
+- **A best is a win.** The rule for bests changes one only for a won game, only for the drawer that
+  it's given, and never for the worse. The page's own code writes to storage only to save a win, keep
+  a game or switch the sound. That saving a win goes by the rule, and that keeping a game leaves the
+  bests alone, are only tested. (bests.stet, ../app.stet)
 - **Damage costs no sound best.** Of the saved entries, no sound one is lost or made worse, and no
-  damaged one counts. Reading the entries from the saved text, and looking up each drawer's fewest
-  moves, are only tested. (bests.stet)
+  damaged one counts. Looking up each drawer's fewest moves is only tested. (bests.stet)
 - **The search misses nothing.** If the solver finds no win within some number of moves, the real
   rules have none. A way that it does find wins by the real rules, and no way is shorter.
   (solver.stet, sketch.stet)
-- **The third star** goes to a win just when no win is shorter, in any level whose count is true.
-  That's one whose solution wins, and that can't be won in fewer moves. (solver.stet, level.stet)
+- **The third star** goes to a win just when no win is shorter, so long as the level's count is true.
+  That means that its solution wins, and that nothing shorter does. It's tested for the 24 levels,
+  and checked as each junk drawer is dealt. (solver.stet, level.stet)
 - **A game that can still be won is never called a dead end.** Once a game is at one, it stays there
   until it leaks, whether by moves or by nudges, and no way of playing on wins. So no level whose
   count is true has one at its start or on any way to a win. (dead_end.stet)
 - **A dead end is found just when the rules above give one,** after any move. Its spoiling move is the
   first after which there was one, and it's put down to being cornered only if every move leaks.
-  This and the last, and the claims on hints, nudges and Undo, use Stet's model of Maps, which leaves
-  out their hash tables. (dead_end.stet)
-- **The reasons are true and whole.** They cover just the goals that are out of reach. A buried rumor's
-  names just the forks that have heard it, each with its newest. A tangled one's names just the spoons
-  who know it, each with all that it knows and the listener must never hear. Their order, their
-  grouping and the card's words are only tested. (reach.stet)
-- **A hint doesn't spoil a perfect game.** There's one just while the game is on. It never says to
-  undo or Restart while three stars can still be earned, by playing on or by one nudge and then
-  playing on, or to undo more moves than were made. Each nudge is tried by its shorter way round.
-  (hint.stet)
+  (dead_end.stet)
+- **A dead end's reasons are true and whole.** They cover just the goals that are out of reach. For a
+  buried rumor, they name just the forks that have heard it, each with its newest. For a tangled one,
+  they name just the spoons who know it, each with the secrets that it would let slip to that
+  listener. Their order and their grouping are only tested. (reach.stet)
+- **A hint never sends you back from a perfect game.** There's a hint just while the game is on. It
+  never says to undo or Restart while three stars can still be earned, by playing on or by one nudge
+  and then playing on. Nor does it ask to undo more moves than were made. Nothing is proved about the
+  slide that a hint gives, not even that it keeps the third star. (hint.stet)
 - **A hint asks for no more Undos than are left,** and for a Restart only when they're too few to
   get back to the solution or out of a dead end. It says that a game can't be won just at a dead end,
   and any Undos that it then asks for take back the spoiling move and nothing earlier. The card goes
   by the same rule. Counting the Undos, and finding where the solution was left, are only tested.
   (hint.stet, dead_end.stet)
-- **Nothing runs forever.** A round of talk, a replay, the tracing of a leak, the search for a dead
-  end, the solver and the junk drawer's dealer all come to an end. That doesn't say how soon, or that
-  they never panic.
+- **The talk and the searches end.** That goes for a round of talk, a replay, the tracing of a leak,
+  the search for a dead end, the solver and the junk drawer's dealer. It doesn't say how soon, or
+  that they never panic.
 
 ## What's checked as it runs
 
 - That a junk drawer's count is true, and is four, is checked on every deal, by the proved solver and
   the real rules. It's proved that no level gets past without that check. After 2,000 failed tries,
   the dealer gives a spare drawer, which is checked too. (../levels/daily.stet)
+- That a nudge loses nothing from the record, and leaves everyone knowing what a new move would, is
+  checked on every slide that might be one. If the check fails, the slide is a new move. (nudge.stet)
 - Indexes, sums and other guards that the compiler hasn't proved.
 
 ## What's only tested
