@@ -54,3 +54,54 @@ README.md gives each of these, so they aren't counted as bugs.
 4. **With storage full, a game is dropped without a word.** In drawer 5, slide row 3 right by 2, fill
    the storage, slide column 2 up by 1, and reload. The count is 0, so even the move that had been
    saved is gone. A win that can't be saved does get a warning.
+
+## 2027-01-09, a second look
+
+Two more small bugs, both in hints. The menu's bug above is still open, since no code has changed.
+
+### What was tried
+
+The page was the released site, in Chromium.
+
+- Hints against the joined count, in a separate model: some 570,000 games of up to four moves, across
+  all 24 drawers. None lost a third star or took more slides than was promised. Nor did three stars
+  ever take two nudges running, which the hint's claim leaves out. Seven of the model's cases of
+  bug 1 were then played on the page, and all agreed.
+- The 730 junk drawers of 2027 and 2028 up to 30 December. All differ, and the slowest opened in
+  0.2 s. Forty were played by their hints, and each was won in four and saved.
+- Back and Forward during a drag, during the talk and with the menu open, a return from the browser's
+  page cache, and a win that ends behind the menu.
+- Blocked storage, five time zones and languages, and the site in a subfolder, where only its icon is
+  missing.
+- Held keys, Caps Lock, phones on their sides, dark mode, forced colors and reduced motion.
+
+### Bugs
+
+**1. A hint passes over a shorter way that starts with a nudge, which can cost the second star.**
+
+- Input: in drawer 1, slide row 3 left by 1, and row 2 left by 1. Ask for a hint, and follow it.
+- Right answer: row 2 left by 1. That's a nudge, and wins in 2 moves, with two stars. README.md says
+  that a hint "gives a shortest way on if that takes up to three moves", and a nudge adds no move.
+- What it did: "Slide row 1 right by 1, and you’re done." That wins in 3 moves, with one star and a
+  best of 3, and the card asks "Can you do it in fewer than 3?"
+- One move is enough to meet it. In drawer 14, slide row 3 left by 1. The hints win in 4, with one
+  star. Row 3 left by 1, column 1 up by 1 and row 2 left by 1 win in 3, with two. The model has a lost
+  star in every drawer but 3.
+- It can also deny that there's a way. In drawer 6, slide column 1 up by 1: "There’s no quick way from
+  here." But column 1 down by 2, column 4 down by 1, row 1 right by 1 and column 1 down by 2 add only
+  three moves, and win with two stars.
+
+**2. Holding H down freezes the page for some 14 times as long as it's held.**
+
+- Input: in drawer 24, slide column 2 down by 1, and hold H. The key's repeats were sent through
+  Chromium's debugging protocol, 30 a second after half a second, and not from a real keyboard.
+- Right answer: the hint in 0.7 s, as for one press, and then a page that answers. Nothing in the game
+  changes between the repeats.
+- What it did: held for 2 s, it took 27 s to get through the keys, and held for 5 s, it took 72 s.
+
+### For the owner to decide
+
+1. **On a phone on its side, Hint can seem to do nothing.** At 844 by 390, in drawer 6, slide column 1
+   up by 1, and tap Hint. The answer is to undo, which marks nothing in the drawer, and the line that
+   says so is below the screen's edge until the player scrolls. "Still move 2." goes on that line
+   too. Should it be kept in sight?
