@@ -1,5 +1,5 @@
-import test_tabs { css }
-import ../helpers { down_and_up, drag, open_level }
+import test_tabs { BrowserTab, css }
+import ../helpers { down_and_up, drag, move_count, open_level }
 import ../rules/drawer { column, row }
 
 with test_tabs
@@ -59,4 +59,50 @@ test "a hint gives the nudge that earns three stars" {
   expect tab.texts(css("#news")) == ["Slide row 2 right by 1, and you can finish in 4 more."]
   drag(tab, row(1, 1))
   expect tab.texts(css("#move-count")) == ["1"]
+}
+
+fn ask_for_hint(tab: BrowserTab) -> Text {
+  tab.click("Hint")
+  tab.texts(css("#news")).join("")
+}
+
+// Makes each slide that the hints name, until the game is won. Gives its count and its stars.
+fn follow_hints(tab: BrowserTab) -> (Text, Int) {
+  while tab.is_enabled("Hint") {
+    words = ask_for_hint(tab).replace(",", "").words().list()
+    ["Slide", axis, number, way, "by", far, ..] = words else panic("the hints ran out")
+    index = (number.to_int() else panic("no line")) - 1
+    distance = (far.to_int() else panic("no distance")) * if way is "left" | "up" { -1 } else { 1 }
+    drag(tab, if axis == "row" { row(index, distance) } else { column(index, distance) })
+  }
+
+  (move_count(tab), tab.count(css(".win .earned")))
+}
+
+test "a hint gives the nudge that saves the second star, but none in a tie" {
+  set_time_limit(120s)
+  tab = open_level(1)
+  for move in [row(2, -1), row(1, -1)] { drag(tab, move) }
+  expect ask_for_hint(tab) == "Slide row 2 left by 1, and you’re done."
+  expect follow_hints(tab) == ("2", 2)
+  tab.click("Restart")
+  drag(tab, row(2, 1))
+  expect ask_for_hint(tab).ends_with("and you’re done.")
+  expect follow_hints(tab) == ("2", 2) and not tab.has_text(css("#news"), "Still move")
+}
+
+test "the hints win at the lowest count when that takes a nudge and more moves" {
+  set_time_limit(120s)
+  tab = open_level(14)
+  drag(tab, row(2, -1))
+  expect follow_hints(tab) == ("3", 2)
+}
+
+test "a hint looks three moves beyond a nudge" {
+  set_time_limit(120s)
+  tab = open_level(6)
+  drag(tab, column(0, -1))
+  hint = ask_for_hint(tab)
+  expect hint.starts_with("Slide column 1 ") and hint.ends_with("and you can finish in 3 more.")
+  expect follow_hints(tab) == ("4", 2)
 }
