@@ -2,7 +2,7 @@ import ./dead_end { WayBack, dead_end_of, no_win_after_dead_end, was_dead_end }
 import ./drawer { Move }
 import ./game { Game, leads_to }
 import ./nudge { nudged }
-import ./solver { needs_at_least, shortest_win }
+import ./solver { is_won_by, needs_at_least, shortest_win }
 
 // Each further move makes a search some 30 times as slow, so it goes past this only while the third
 // star may be within reach.
@@ -33,7 +33,19 @@ pub fn hint_for(game: Game, undos_left: Int) -> Hint? {
   }
 
   // That goes for three stars that would take a nudge too.
-  claim if result is some(:go_back(_) | :start_over) { no_nudge_is_perfect(game) }
+  claim if result is some(:go_back(_) | :start_over) {
+    nudges_need_at_least(game, game.level.solution.size - game.moves.size + 1)
+  }
+
+  // Nor while there's a win in three more moves, with a nudge before them or without.
+  claim if result is some(:go_back(_) | :start_over) {
+    needs_at_least(game, 4) and nudges_need_at_least(game, 4)
+  }
+
+  // Off the solution, its slide begins a way that wins, and no way wins at a lower count.
+  claim if result is some(:slide(first, slides)) and moves_on_track(game) < game.moves.size {
+    begins_a_best_way(game, first, slides)
+  }
 
   // At a dead end, and nowhere else, it says that the game can't be won, which is true.
   claim (result is some(:dead_end(_)))
@@ -74,18 +86,30 @@ pub fn hint_for(game: Game, undos_left: Int) -> Hint? {
   if astray <= undos_left { :go_back(astray) } else { :start_over }
 }
 
-// Whether none of the different slides is a nudge after which three stars can be earned.
-spec fn no_nudge_is_perfect(game: Game) -> Bool {
+// Whether, after any of the different slides that's a nudge, a win takes this many moves or more.
+spec fn nudges_need_at_least(game: Game, count: Int) -> Bool {
   every slide in game.drawer().all_moves() {
-    if nudged(game, slide) returns some(joined) {
-      needs_at_least(joined, game.level.solution.size - game.moves.size + 1)
-    }
+    if nudged(game, slide) returns some(joined) { needs_at_least(joined, count) }
   }
+}
+
+// Whether a way of that many slides begins with this one, and wins at the lowest count. If it
+// begins with a nudge, which isn't counted, it has to beat every way that doesn't.
+spec fn begins_a_best_way(game: Game, first: Move, slides: Int) -> Bool {
+  needs_at_least(game, slides)
+    and ((nudges_need_at_least(game, slides) and any way: List<Move> {
+      way.size == slides and way.first() == first and is_won_by(game, way)
+    })
+      or (nudges_need_at_least(game, slides - 1)
+        and nudged(game, first) is some(joined)
+        and any way: List<Move> { way.size == slides - 1 and is_won_by(joined, way) }))
 }
 
 // A nudge that keeps three stars within reach, and how many moves they then take.
 fn perfect_nudge(game: Game) -> (Move, Int)? {
-  claim if result is none { no_nudge_is_perfect(game) }
+  claim if result is none {
+    nudges_need_at_least(game, game.level.solution.size - game.moves.size + 1)
+  }
 
   to_spare = game.level.solution.size - game.moves.size
   if to_spare < 0 { return none }

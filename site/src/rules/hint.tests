@@ -44,6 +44,38 @@ test "after any wandering, following the hints wins when they say that it will" 
   expect after_hints(game, promised).outcome() == :won
 }
 
+// The lowest count of a win that adds up to three moves. Any slide may come first, of any distance,
+// and is made as the page makes it.
+fn lowest_count_nearby(game: Game) -> Int? {
+  var counts = List<Int>()
+  for distance in -4..=4 {
+    for index in 0..5 {
+      for slide in [row(index, distance), column(index, distance)] {
+        var sitting = Sitting.resume(game.level, game.moves)
+        sitting.play(slide)
+        count = sitting.game.moves.size
+        if sitting.game.moves == game.moves { continue }
+        way = shortest_win(sitting.game, game.moves.size + 3 - count) else continue
+        counts.push(count + way.size)
+      }
+    }
+  }
+
+  counts.min()
+}
+
+test "after any wandering, no nearby win has a lower count than the hints lead to" (seed: u32) {
+  set_time_limit(120s)
+  var rng = random.new(seed)
+  level = levels[rng.below(levels.size)]
+  game = Game.replay(level, rng.sample(level.drawer.all_moves(), rng.between(1, 3)))
+  if game.outcome() != :playing { return }
+  lowest = lowest_count_nearby(game) else return
+  some(:slide(_, promised)) = hint_for(game, game.moves.size) else panic("it was sent back")
+  won = after_hints(game, promised)
+  expect won.outcome() == :won and won.moves.size == lowest
+}
+
 test "a first slide that's a spot off is put right by the hints, for three stars" {
   set_time_limit(120s)
   level = levels[each(0..levels.size)]
