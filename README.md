@@ -39,11 +39,12 @@ The brief leaves some things open. What was decided here is in italics.
 - *The count to beat is two more than the fewest possible moves. A win earns one star, beating the
   count earns two, and the fewest moves earn three. Every level is open.* Hints are free, and a win
   by them earns its stars.
-- *A hint gives the next move of the level's solution. Once the player has left that, it gives a
-  shortest way on if that takes up to three moves or still earns three stars. Otherwise it says how
-  far back the solution was left.* Just when Undo can't go back that far, it says to Restart. At a
-  dead end, it says that the game can't be won, and asks for what the dead end's card offers. *If
-  it takes a nudge to earn three stars, the hint gives that nudge.*
+- *A hint gives the next move of the level's solution.* Once the player has left that, it gives the
+  way that wins at the lowest count, *if that adds up to three moves or still earns three stars.* A
+  way may begin with one nudge, which isn't counted as a move, and in a tie the way without one comes
+  first. *With no such way, it says how far back the solution was left.* Just when Undo can't go back
+  that far, it says to Restart. At a dead end, it says that the game can't be won, and asks for what
+  the dead end's card offers.
 
 Best results and the sound setting are kept in the browser. The junk drawer changes at the player's
 own midnight, and any date's opens from the address. *Bests and games are saved by a level's number or
@@ -182,8 +183,13 @@ and Undo trust Stet's model of Maps, which leaves out their hash tables.
   listener. Their order and their grouping are only tested. (reach.stet)
 - **A hint never sends you back from a perfect game.** There's a hint just while the game is on. It
   never says to undo or Restart while three stars can still be earned, by playing on or by one nudge
-  and then playing on. Nor does it ask to undo more moves than were made. Nothing is proved about the
-  slide that a hint gives, not even that it keeps the third star. (hint.stet)
+  and then playing on. Nor does it while such a way wins in three more moves, and it never asks to
+  undo more moves than were made. (hint.stet)
+- **A hint passes over no lower count.** Off the solution, the slide that it gives begins a way that
+  wins in as many slides as it says. No way wins at a lower count, even after one nudge, and it
+  offers a way as a nudge only if that beats every way without one. These claims, and those just
+  above, take each nudge by its shorter way round. That the longer way does no better is only tested.
+  (hint.stet)
 - **A hint asks for no more Undos than are left,** and for a Restart only when they're too few to
   get back to the solution or out of a dead end. It says that a game can't be won just at a dead end,
   and any Undos that it then asks for take back the spoiling move and nothing earlier. The card goes
@@ -216,9 +222,9 @@ and Undo trust Stet's model of Maps, which leaves out their hash tables.
   being the same as that many Undos.
 - That each change of a game is kept under its own drawer's name, and that a damaged or unsaved game
   costs nothing else.
-- That a hinted slide is one that the rules allow, and that following the hints wins when they say
-  that it will. Also that the hints put right a first slide that's a spot off, for three stars,
-  wherever a nudge can.
+- That a hint on the solution gives its next move, and that following one hint after another wins
+  when they say that it will, at the lowest count nearby. Also that the hints put right a first slide
+  that's a spot off, for three stars, wherever a nudge can.
 - That a junk drawer has no needless goal, and that each day gets its own and not the spare.
 - All that the page shows and does, including that it hands the rules the right moves, and saves
   every win, under the right level's name. Page tests read back the drawing, the plan, the chain, a

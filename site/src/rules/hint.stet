@@ -77,11 +77,8 @@ pub fn hint_for(game: Game, undos_left: Int) -> Hint? {
   solution = game.level.solution
   on_track = moves_on_track(game)
   if on_track == game.moves.size { return :slide(solution[on_track], solution.size - on_track) }
-  to_spare = solution.size - game.moves.size
-  found = shortest_win(game, max(usual_depth, to_spare))
-  if found is some(way) and way.size <= to_spare { return :slide(way[0], way.size) }
-  if perfect_nudge(game) is some((slide, moves_after)) { return :slide(slide, moves_after + 1) }
-  if found is some(way) { return :slide(way[0], way.size) }
+  depth = max(usual_depth, solution.size - game.moves.size)
+  if best_way(game, depth) is some((first, slides)) { return :slide(first, slides) }
   astray = game.moves.size - on_track
   if astray <= undos_left { :go_back(astray) } else { :start_over }
 }
@@ -97,28 +94,61 @@ spec fn nudges_need_at_least(game: Game, count: Int) -> Bool {
 // begins with a nudge, which isn't counted, it has to beat every way that doesn't.
 spec fn begins_a_best_way(game: Game, first: Move, slides: Int) -> Bool {
   needs_at_least(game, slides)
-    and ((nudges_need_at_least(game, slides) and any way: List<Move> {
-      way.size == slides and way.first() == first and is_won_by(game, way)
-    })
-      or (nudges_need_at_least(game, slides - 1)
-        and nudged(game, first) is some(joined)
-        and any way: List<Move> { way.size == slides - 1 and is_won_by(joined, way) }))
+    and ((begins_a_win(game, first, slides) and nudges_need_at_least(game, slides))
+      or (nudges_to_a_win(game, first, slides - 1) and nudges_need_at_least(game, slides - 1)))
 }
 
-// A nudge that keeps three stars within reach, and how many moves they then take.
-fn perfect_nudge(game: Game) -> (Move, Int)? {
-  claim if result is none {
-    nudges_need_at_least(game, game.level.solution.size - game.moves.size + 1)
+spec fn begins_a_win(game: Game, first: Move, count: Int) -> Bool {
+  any way: List<Move> {
+    way.size == count and way.first() == first and is_won_by(game, way)
+  }
+}
+
+spec fn nudges_to_a_win(game: Game, slide: Move, count: Int) -> Bool {
+  nudged(game, slide) is some(joined)
+    and any way: List<Move> { way.size == count and is_won_by(joined, way) }
+}
+
+// The first slide of the way that wins at the lowest count, and how many slides it has. It's none
+// if every way adds more than `depth` moves.
+fn best_way(game: Game, depth: Int) -> (Move, Int)? {
+  require game.outcome() == :playing and depth >= 0
+  claim if result is some((first, count)) {
+    begins_a_best_way(game, first, count)
+  } else {
+    needs_at_least(game, depth + 1) and nudges_need_at_least(game, depth + 1)
   }
 
-  to_spare = game.level.solution.size - game.moves.size
-  if to_spare < 0 { return none }
-  for slide in game.drawer().all_moves() {
+  var best: (Move, Int)? = none, to_beat = depth + 1
+  if shortest_win(game, depth) is some(way) {
+    best = (way[0], way.size)
+    to_beat = way.size
+  }
+
+  slides = game.drawer().all_moves()
+  for tried, slide in slides {
+    invariant 0 <= to_beat and needs_at_least(game, to_beat)
+    invariant every i in 0..tried {
+      if nudged(game, slides[i]) returns some(joined) { needs_at_least(joined, to_beat) }
+    }
+
+    invariant if best is some((first, count)) {
+      (count == to_beat and begins_a_win(game, first, count))
+        or (count == to_beat + 1
+          and needs_at_least(game, count)
+          and nudges_to_a_win(game, first, to_beat))
+    } else {
+      to_beat == depth + 1
+    }
+
+    if to_beat == 0 { break }
     joined = nudged(game, slide) else continue
-    if shortest_win(joined, to_spare) is some(way) { return (slide, way.size) }
+    way = shortest_win(joined, to_beat - 1) else continue
+    best = (slide, way.size + 1)
+    to_beat = way.size
   }
 
-  none
+  best
 }
 
 // How many of the first moves match the level's solution. This compares the drawers, since a line

@@ -95,8 +95,11 @@ test "a first move that's as good as the solution's is followed up, in a five-mo
 }
 
 test "Undo has only to reach where the solution was left, and isn't needed for a way on" {
-  game = Game.replay(levels[4], [row(2, 2), column(3, 1), column(3, -1)])
+  game = Game.replay(levels[4], [row(2, 2), row(1, 1), row(1, -1)])
+  expect lowest_count_nearby(game) is none
   expect hint_for(game, 2) == :go_back(2) and hint_for(game, 1) == :start_over
+  nudgeable = Game.replay(levels[4], [row(2, 2), column(3, 1), column(3, -1)])
+  expect hint_for(nudgeable, each(0, 2)) == :slide(column(3, -1), 4)
   expect hint_for(Game.replay(levels[0], [row(0, 1)]), 0) is some(:slide(_, 1))
 }
 
