@@ -1,6 +1,6 @@
 import test_tabs { BrowserTab, css, open_tab, wait }
 import time
-import ../helpers { drag, drawn, open_level }
+import ../helpers { drag, drawn, move_count, open_level }
 import ../levels/daily
 import ../rules/drawer { column, row }
 
@@ -93,4 +93,68 @@ test "the menu shows today's game, and drops it at midnight" {
   expect tab.texts(css(".daily .kept")) == ["2 moves"]
   wait(24h)
   expect tab.count(css(".kept")) == 0
+}
+
+fn pick(tab: BrowserTab, number: Int) {
+  tab.click("Drawers")
+  tab.click(css("dialog a[href$='level={number}']"))
+}
+
+test "picking the drawer on the screen opens another tab's game, and then leaves it be" {
+  set_time_limit(120s)
+  (first, second) = (open_level(5), open_level(5))
+  for move in [row(2, 2), column(1, -1)] { drag(second, move) }
+  second.close()
+  pick(first, 5)
+  expect move_count(first) == "2" and drawn(first) == "pip . . bea / . ada cleo . / . gus . ."
+  first.click("Undo")
+  pick(first, 5)
+  expect move_count(first) == "1"
+  first.click("Redo")
+  expect move_count(first) == "2"
+}
+
+test "picking today's drawer while it's on the screen opens another tab's game" {
+  set_time_limit(120s)
+  (first, second) = (open_tab("/?day=2027-03-01"), open_tab("/?day=2027-03-01"))
+  drag(second, row(0, 1))
+  first.click("Drawers")
+  first.click(css(".daily a"))
+  expect move_count(first) == "1" and drawn(first) == drawn(second)
+}
+
+test "a won drawer that's picked again starts afresh, and keeps its best" {
+  tab = open_level(1)
+  drag(tab, row(0, 2))
+  pick(tab, 1)
+  expect drawn(tab) == "ada . . / . . bea / pip . ." and move_count(tab) == "0"
+  expect tab.texts(css("#best")) == ["1"] and tab.count(css(".win")) == 0
+  expect tab.is_disabled("Undo")
+}
+
+test "a game that couldn't be kept stays when its drawer is picked" {
+  tab = open_level(5)
+  drag(tab, row(2, 2))
+  tab.set_storage_full(true)
+  drag(tab, column(1, -1))
+  pick(tab, 5)
+  expect move_count(tab) == "2"
+}
+
+test "picking a drawer gives the game that the menu shows, though another tab has played on" {
+  set_time_limit(120s)
+  (tab, other) = (open_level(each(2, 5)), open_level(5))
+  drag(other, row(2, 2))
+  tab.click("Drawers")
+  if each(true, false) { drag(other, column(1, -1)) } else { other.click("Restart") }
+  kept = other.stored(:local, "game/level-5")
+  expect tab.texts(css("dialog .kept")) == ["1 move"]
+  tab.click(css("dialog a[href$='level=5']"))
+  expect move_count(tab) == "1" and drawn(tab) == "pip gus . bea / . . cleo . / . ada . ."
+
+  // A pick changes nothing that's kept, and has no say in the drawer's next opening.
+  expect tab.stored(:local, "game/level-5") == kept
+  pick(tab, 1)
+  tab.back()
+  expect move_count(tab) == move_count(other)
 }
