@@ -1,6 +1,7 @@
+import random
 import test_tabs { BrowserTab, css, open_tab, wait }
 import time
-import ../helpers { drag, drawn, move_count, open_level }
+import ../helpers { drag, drawn, move_count, open_level, press_all }
 import ../levels/daily
 import ../rules/drawer { column, row }
 
@@ -157,4 +158,58 @@ test "picking a drawer gives the game that the menu shows, though another tab ha
   pick(tab, 1)
   tab.back()
   expect move_count(tab) == move_count(other)
+}
+
+// In drawer 1, a few of these often win or leak.
+const doings: List<Text> = [
+  "space left space",
+  "space right space",
+  "space down space",
+  "down space right space",
+  "z",
+  "y",
+  "r",
+]
+
+fn play_at_random(tab: BrowserTab, edit rng: random.Rng) {
+  for _ in 0..rng.below(3) {
+    tab.focus(css("#board"))
+    press_all(tab, doings[rng.below(doings.size)])
+  }
+}
+
+fn game_shown(tab: BrowserTab) -> Text {
+  "{move_count(tab)}: {drawn(tab)}, {tab.count(css(".piece .known"))} known"
+}
+
+test "whatever two tabs have played, a pick gives the game that the menu shows" (seed: u32) {
+  set_time_limit(120s)
+  var rng = random.new(seed)
+  (tab, other, onlooker) = (open_level(1), open_level(1), open_level(1))
+  tab.click("Turn sound off")
+  for player in [tab, other] { player.set_frame_rate(4) }
+  start = game_shown(tab)
+  for _ in 0..4 {
+    tab.set_storage_full(rng.below(4) == 0)
+    for player in rng.sample([tab, other], 2) { play_at_random(player, edit rng) }
+    (before, was_won, could_redo) =
+      (game_shown(tab), tab.count(css(".win")) == 1, tab.is_enabled("Redo"))
+    tab.click("Drawers")
+    is_offered = tab.count(css(".kept")) == 1
+    onlooker.reload()
+    play_at_random(other, edit rng)
+    others = game_shown(other)
+    tab.click(css("dialog a[href$='level=1']"))
+
+    // No time has passed, so it has to be at rest already.
+    if is_offered {
+      expect game_shown(tab) == game_shown(onlooker)
+    } else if was_won {
+      expect game_shown(tab) == start
+    } else {
+      expect game_shown(tab) == before and tab.is_enabled("Redo") == could_redo
+    }
+
+    expect game_shown(other) == others
+  }
 }
