@@ -69,6 +69,11 @@ One game is kept for each drawer, numbered or daily, after every move, Undo, Red
   earlier state of it isn't the game that was left. Nothing is said, and each change tries again.*
 - The menu shows how each kept game stands as the menu opens, for the 24 drawers and today's: its
   count of moves, "dead end" or "leaked". A drawer that would open afresh shows none of these.
+- Picking a drawer in the menu opens the game that the menu shows for it, even if that drawer is on
+  the screen, *or another tab has played on since the menu opened.* If it's the very game on the
+  screen, nothing changes, and Redo stays. If the menu shows none for the drawer on the screen, a won
+  game starts afresh, and any other stays as it is. *A pick changes nothing that's kept, and a link
+  that's opened in a new tab isn't a pick.*
 
 ### Nudges
 
@@ -158,7 +163,10 @@ and Undo trust Stet's model of Maps, which leaves out their hash tables.
   nothing to redo. (game.stet, sitting.stet)
 - **A game comes back as it was left.** Resuming from the moves of any game but a win gives that very
   game, with the same drawers and the same record, and nothing to redo. Any other moves give a fresh
-  start, so no win comes back. (sitting.stet)
+  start, so no win comes back. Reopening the drawer on the screen with the moves of a game that's
+  under way gives that very game, and changes nothing if it's there already. With any other moves, it
+  changes only a win, to a fresh start. That a pick hands over the moves that the menu showed is only
+  tested. (sitting.stet)
 - **A best is a win.** The rule for bests changes one only for a won game, only for the drawer that
   it's given, and never for the worse. The page's own code writes to storage only to save a win, keep
   a game or switch the sound. That saving a win goes by the rule, and that keeping a game leaves the

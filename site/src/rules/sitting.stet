@@ -49,6 +49,38 @@ pub fn Sitting.resume(level: Level, moves: [Move]) -> Sitting {
   Sitting { game, history, undos_left: min(moves.size, history.max_steps) }
 }
 
+// Changes to the game that these moves make, if that's another one that's under way. If they make
+// none, only a win is left, for a fresh start. Returns false if nothing changes.
+pub fn Sitting.reopen(edit self, moves: [Move]) -> Bool {
+  spec is_under_way = not moves.is_empty() and game_to_resume(old @game.level, moves) is not none
+  claim result == if is_under_way { moves != old @game.moves } else { old @game.outcome() == :won }
+  claim if not result { identical(self, old self) }
+  claim if result and not is_under_way { identical(self, Sitting(old @game.level)) }
+
+  // Any game that's under way is the very game that it then has.
+  claim every offered: Game {
+    if identical(offered.level, old @game.level)
+        and offered.moves == moves
+        and not moves.is_empty()
+        and offered.outcome() != :won {
+      identical(@game, offered)
+    }
+  } by {
+    same_moves_same_game(@game, offered)
+  }
+
+  is_won = @game.outcome() == :won
+  prove if moves == @game.moves and is_under_way { not is_won } by {
+    if game_to_resume(@game.level, moves) returns some(same) { same_moves_same_game(same, @game) }
+  }
+
+  if moves == @game.moves and not is_won { return false }
+  resumed = Sitting.resume(@game.level, moves)
+  if resumed.game.moves.is_empty() and not is_won { return false }
+  self = resumed
+  true
+}
+
 pub fn Sitting.can_undo(self) -> Bool { @history.can_undo() }
 
 pub fn Sitting.can_redo(self) -> Bool { @history.can_redo() }

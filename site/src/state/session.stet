@@ -90,6 +90,11 @@ pub helper session(level: Level, kept_moves: [Move], motion: slip, on.change: Ga
     after_step(before)
   }
 
+  // Like any opening, this shows the game at rest, and changes nothing that's kept.
+  pub fn reopen(offered: [Move]) {
+    if @sitting.reopen(offered) { come_to_rest() }
+  }
+
   // Asking for the same one again goes back to the present.
   pub fn recall(memory: Memory) {
     @talk.skip_to_end()
@@ -106,11 +111,15 @@ pub helper session(level: Level, kept_moves: [Move], motion: slip, on.change: Ga
     show_change(before)
   }
 
-  fn show_change(before: [Move]) {
+  fn come_to_rest() {
     @recalled = none
     @hint = none
     @before_nudge = none
     @talk.skip_to_end()
+  }
+
+  fn show_change(before: [Move]) {
+    come_to_rest()
     if @moves.size == before.size + 1 {
       show_slide(@moves[before.size])
     } else if before.size == @moves.size + 1 {

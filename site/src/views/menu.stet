@@ -27,7 +27,10 @@ pub view Menu(current: Int?, on.close) {
             <a
               href="?level={number}"
               aria-current={if number == current { "page" }}
-              on.click={on.close()}
+              on.click={
+                hand_over(event, progress.level_id(number), @kept_moves[number - 1])
+                on.close()
+              }
             >
               <span class="label"><b>{number}</b>" "{levels[number - 1].title}</span>
               <span class="record">
@@ -43,22 +46,33 @@ pub view Menu(current: Int?, on.close) {
     </div>
     <section class="daily">
       <h3>"A new one every day"</h3>
-      <a href="?day={calendar.today}" on.click={on.close()}>
-        <span class="label">
-          <b>"Today’s junk drawer"</b>
-          if progress.best(progress.day_id(calendar.today)) is some(count) { " · done in {count}" }
-        </span>
-        <KeptDaily key="{calendar.today}" day={calendar.today}/>
-      </a>
+      <Today key="{calendar.today}" day={calendar.today} on.close={on.close()}/>
     </section>
   </dialog.Dialog>
 }
 
-// Dealing a day's drawer takes a while, so that's done only if it has a game.
-view KeptDaily(day: time.Date) {
+view Today(day: time.Date, on.close) {
   var moves = kept_games.moves_of(progress.day_id(day))
 
-  if not @moves.is_empty() { <KeptGame level={daily.level_for(day)} moves={@moves}/> }
+  <a
+    href="?day={day}"
+    on.click={
+      hand_over(event, progress.day_id(day), @moves)
+      on.close()
+    }
+  >
+    <span class="label">
+      <b>"Today’s junk drawer"</b>
+      if progress.best(progress.day_id(day)) is some(count) { " · done in {count}" }
+    </span>
+    // Dealing a day's drawer takes a while, so that's done only if it has a game.
+    if not @moves.is_empty() { <KeptGame level={daily.level_for(day)} moves={@moves}/> }
+  </a>
+}
+
+// With one of these keys down, the browser takes the link elsewhere, and this tab's game stays.
+fn hand_over(click: PointerEvent, id: Str, moves: [Move]) {
+  if not (click.ctrl or click.meta or click.shift or click.alt) { kept_games.pick(id, moves) }
 }
 
 view KeptGame(level: Level, moves: [Move]) {

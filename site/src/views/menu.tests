@@ -115,6 +115,25 @@ test "picking the drawer on the screen opens another tab's game, and then leaves
   expect move_count(first) == "2"
 }
 
+test "picking the very game that's on the screen leaves even its hint and its words" {
+  tab = open_level(5)
+  for _ in 0..2 { drag(tab, row(2, 1)) }
+  if each(true, false) { tab.click("Hint") }
+  said = tab.texts(css("#news"))
+  pick(tab, 5)
+  expect tab.texts(css("#news")) == said
+}
+
+test "a game that's picked takes the place of a win, and of all that was said about it" {
+  set_time_limit(120s)
+  (first, second) = (open_level(1), open_level(1))
+  for _ in 0..2 { drag(first, row(0, 1)) }
+  drag(second, row(1, 1))
+  pick(first, 1)
+  expect first.texts(css(".chain b")) == ["Ada", "Bea", "Pip"] and first.count(css(".win")) == 0
+  expect first.texts(css("#news")) == second.texts(css("#news"))
+}
+
 test "picking today's drawer while it's on the screen opens another tab's game" {
   set_time_limit(120s)
   (first, second) = (open_tab("/?day=2027-03-01"), open_tab("/?day=2027-03-01"))
@@ -182,9 +201,9 @@ fn game_shown(tab: BrowserTab) -> Text {
   "{move_count(tab)}: {drawn(tab)}, {tab.count(css(".piece .known"))} known"
 }
 
-test "whatever two tabs have played, a pick gives the game that the menu shows" (seed: u32) {
+test "whatever two tabs have played, a pick gives the game that the menu shows" {
   set_time_limit(120s)
-  var rng = random.new(seed)
+  var rng = random.new(each(0..24))
   (tab, other, onlooker) = (open_level(1), open_level(1), open_level(1))
   tab.click("Turn sound off")
   for player in [tab, other] { player.set_frame_rate(4) }

@@ -30,6 +30,11 @@ pub view Play(level: Level, id: Str, number: Int?, caption: Str, onward: Onward)
   )
   live grip = hand(@play, @motion)
 
+  task follow_menu {
+    run while kept_games.picked?.id == id
+    if kept_games.take_pick() is some(pick) { @play.reopen(pick.moves) }
+  }
+
   live latest = if @play.is_nudged {
     "{news(@play.game)} Still move {@play.game.moves.size}."
   } else {
