@@ -106,3 +106,37 @@ test "a hint looks three moves beyond a nudge" {
   expect hint.starts_with("Slide column 1 ") and hint.ends_with("and you can finish in 3 more.")
   expect follow_hints(tab) == ("4", 2)
 }
+
+const no_quick_way = "There’s no quick way from here. Undo 1 move and ask again."
+
+// Few hints take longer than this game's, which is about a second.
+fn hard_to_hint() -> BrowserTab {
+  tab = open_level(24)
+  drag(tab, column(1, 1))
+  tab
+}
+
+fn hold(tab: BrowserTab, key: Str, repeats: Int) {
+  tab.key_down(key)
+  for _ in 0..repeats { tab.key_repeat(key) }
+  tab.key_up(key)
+}
+
+// The page's clock stands still while it works, so it's the time limit that catches a wait.
+test "holding H gives the hint of one press, with no further wait" {
+  set_time_limit(30s)
+  tab = hard_to_hint()
+  hold(tab, "h", 60)
+  expect tab.texts(css("#news")) == [no_quick_way]
+  tab.press("z")
+  expect move_count(tab) == "0"
+  tab.press("h")
+  expect tab.texts(css("#news")) == ["Slide row 1 right by 2, and you can finish in 4 more."]
+}
+
+test "holding Z goes on undoing" {
+  tab = open_level(1)
+  for distance in [1, -1, 1, -1] { drag(tab, column(1, distance)) }
+  hold(tab, "z", 2)
+  expect move_count(tab) == "1"
+}
