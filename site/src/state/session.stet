@@ -104,7 +104,12 @@ pub helper session(level: Level, kept_moves: [Move], motion: slip, on.change: Ga
 
   pub fn return_to_present() { @recalled = none }
 
-  pub fn ask_for_hint() { @hint = hint_for(@game, @sitting.undos_left) }
+  pub fn ask_for_hint() {
+    // A search may take a second, so none is made while there's a hint. Any change drops that.
+    claim if old @hint is not none { hint_for never called }
+
+    @hint = hint_for(@game, @sitting.undos_left)
+  }
 
   fn after_step(before: [Move]) {
     if @moves != before { on.change(@game) }

@@ -1,5 +1,5 @@
 import test_tabs { BrowserTab, css }
-import ../helpers { down_and_up, drag, move_count, open_level }
+import ../helpers { down_and_up, drag, move_count, open_level, press_all }
 import ../rules/drawer { column, row }
 
 with test_tabs
@@ -132,6 +132,18 @@ test "holding H gives the hint of one press, with no further wait" {
   expect move_count(tab) == "0"
   tab.press("h")
   expect tab.texts(css("#news")) == ["Slide row 1 right by 2, and you can finish in 4 more."]
+}
+
+// It's proved that asking makes no search while there's a hint.
+test "a hint stays for as long as the game is unchanged" {
+  set_time_limit(120s)
+  tab = hard_to_hint()
+  expect ask_for_hint(tab) == no_quick_way
+  tab.focus(css("#board"))
+  for keys in ["y", "space right escape", "space down up space"] { press_all(tab, keys) }
+  drag(tab, row(0, 5))
+  for target in ["Turn sound off", "Drawers", css("dialog a[aria-current]")] { tab.click(target) }
+  expect tab.texts(css("#news")) == [no_quick_way] and ask_for_hint(tab) == no_quick_way
 }
 
 test "holding Z goes on undoing" {
