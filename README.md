@@ -44,7 +44,7 @@ The brief leaves some things open. What was decided here is in italics.
   way may begin with one nudge, which isn't counted as a move, and in a tie the way without one comes
   first. *With no such way, it says how far back the solution was left.* Just when Undo can't go back
   that far, it says to Restart. At a dead end, it says that the game can't be won, and asks for what
-  the dead end's card offers.
+  the dead end's card offers. Asking again about an unchanged game costs no further wait.
 
 Best results and the sound setting are kept in the browser. The junk drawer changes at the player's
 own midnight, and any date's opens from the address. *Bests and games are saved by a level's number or
@@ -123,8 +123,8 @@ back to before the spoiling move doesn't always give one that can be won.
 
 ## What's proved
 
-These hold for every drawer and every move, unless the code panics or never ends. They're about the
-rules: what the page shows, and what it saves and reads back, are only tested. "The record" is a
+These hold for every drawer and every move, unless the code panics or never ends. Nearly all are about
+the rules: what the page shows, and what it saves and reads back, are only tested. "The record" is a
 game's list of who told what to whom, and on which move.
 
 The claims are in site/src/rules, unless another folder is named. Those on dead ends, hints, nudges
@@ -203,6 +203,8 @@ and Undo trust Stet's model of Maps, which leaves out their hash tables.
   and any Undos that it then asks for take back the spoiling move and nothing earlier. The card goes
   by the same rule. Counting the Undos, and finding where the solution was left, are only tested.
   (hint.stet, dead_end.stet)
+- **Asking again makes no search** while the page has a hint. That it keeps one while the game is
+  unchanged, and drops it at any change, is only tested. (../state/session.stet)
 - **The talk and the searches end.** That goes for a round of talk, a replay, the tracing of a leak,
   the search for a dead end, the solver and the junk drawer's dealer. It doesn't say how soon, or
   that they never panic.

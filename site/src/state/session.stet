@@ -108,7 +108,7 @@ pub helper session(level: Level, kept_moves: [Move], motion: slip, on.change: Ga
     // A search may take a second, so none is made while there's a hint. Any change drops that.
     claim if old @hint is not none { hint_for never called }
 
-    @hint = hint_for(@game, @sitting.undos_left)
+    if @hint is none { @hint = hint_for(@game, @sitting.undos_left) }
   }
 
   fn after_step(before: [Move]) {
