@@ -165,3 +165,27 @@ test "the card and the marks stay while the spoiling move is nudged" {
   expect move_count(tab) == "2" and tab.texts(css("#spoiling-move")) == ["Since move 2"]
   expect tab.count(css("[data-utensil=gus] .out_of_reach")) == 1
 }
+
+const why_not_joined = "That’s a new move, since the stop on the way changed the talk."
+
+test "a slide that only the talk keeps from being joined says so, until the game next changes" {
+  tab = played(8, [column(3, 2), column(3, -1)])
+  expect move_count(tab) == "2" and remark(tab) == "Nobody heard anything new. {why_not_joined}"
+  drag(tab, row(0, 4))
+  expect remark(tab) == "Nobody heard anything new. {why_not_joined}"
+  for button in ["Undo", "Redo"] { click(tab, button) }
+  expect move_count(tab) == "2" and remark(tab) == "Nobody heard anything new."
+}
+
+test "why a slide is a new move comes after its news, and before a dead end" {
+  set_time_limit(120s)
+  tab = played(13, [row(2, 2), row(2, -1)])
+  expect move_count(tab) == "2" and remark(tab) == "Bea heard about the cake. {why_not_joined}"
+  spoiled = played(5, [column(3, 1), column(3, 1)])
+  expect remark(spoiled).ends_with(". {why_not_joined} It’s a dead end since move 1.")
+}
+
+test "a slide back to where the move found the line needs no reason" {
+  tab = played(1, [row(0, 1), row(0, -1)])
+  expect move_count(tab) == "2" and remark(tab) == "Nobody heard anything new."
+}
