@@ -1,6 +1,8 @@
+import random
 import test_tabs { BrowserTab, css, open_tab, wait }
 import ../helpers { drag, drawn, move_count, open_level, point, press_all, tap }
-import ../rules/drawer { column, row }
+import ../levels/chapters { levels }
+import ../rules/drawer { Spot, column, row }
 
 with test_tabs
 
@@ -188,4 +190,39 @@ test "why a slide is a new move comes after its news, and before a dead end" {
 test "a slide back to where the move found the line needs no reason" {
   tab = played(1, [row(0, 1), row(0, -1)])
   expect move_count(tab) == "2" and remark(tab) == "Nobody heard anything new."
+}
+
+test "any slide that goes on with the latest move is said to be joined, or is told why not" {
+  set_time_limit(120s)
+  number = each(5, 8, 13, 23)
+  drawer = levels[number - 1].drawer
+  var rng = random.new(number)
+  tab = open_level(number)
+  tab.click("Turn sound off")
+  tab.set_frame_rate(4)
+  var cursor = Spot { row: 0, column: 0 }, latest: Move? = none, explained = 0
+  for _ in 0..60 {
+    line = if rng.below(3) == 0 { cursor.line(:row) } else { cursor.line(:column) }
+    slide = Move { line, distance: rng.between(1, drawer.length(line.axis) - 1) }
+    arrows = (if line.axis == :row { "right " } else { "down " }).repeat(slide.distance)
+    count = move_count(tab)
+    tab.focus(css("#board"))
+    press_all(tab, "space {arrows}space")
+    cursor = drawer.destination(cursor, slide)
+
+    whole = Move { line, distance: (latest?.distance else 0) + slide.distance }
+    goes_on = latest?.line == line and whole.distance % drawer.length(line.axis) != 0
+    is_joined = move_count(tab) == count
+    expect remark(tab).contains("Still move {count}.") == is_joined
+    expect remark(tab).contains(why_not_joined) == (goes_on and not is_joined)
+    if goes_on and not is_joined { explained += 1 }
+    latest = if is_joined { whole } else { slide }
+    if tab.is_disabled("Hint") or rng.below(4) == 0 {
+      tab.click("Restart")
+      expect remark(tab) == "Drag any row or column, as far as you like."
+      latest = none
+    }
+  }
+
+  expect explained > 0
 }
