@@ -84,14 +84,15 @@ goes for any way of sliding, any number of times, and after an Undo, a Redo or a
 - Stars, bests, chains, dead ends and the menu go by the joined count. Undo and Redo take the joined
   move whole, and a nudge leaves nothing to redo. A kept game's moves are never joined as it opens.
 - A slide that brings the line back to where the latest move found it is a new move.
-- **A nudge spreads what a new move would.** *The ticket doesn't say what becomes of what was
-  heard where the line first stopped. A joined move talks only where it ends, but the brief says that
-  nobody forgets, that a chain is the actual one, and that a fork passes on only its newest. So a
-  slide is a new move, as it always was, if joining it would*
-  - *take back something that was said, or put it down to another teller, or*
-  - *change what anyone knows after the slide, or any fork's newest rumor.*
+- **A nudge spreads what a new move would.** A joined move talks only where it ends, but nobody
+  forgets, a chain is the actual one, and a fork passes on only its newest. So a slide is a new move
+  if joining it would
+  - take back something that was said, or put it down to another teller, or
+  - change what anyone knows after the slide, or any fork's newest rumor.
 
   So after a move on which nobody heard anything, the same line always nudges, short of going back.
+- When the talk alone keeps a slide from being joined, the line adds "That’s a new move, since the
+  stop on the way changed the talk." It goes where "Still move 2." would, and lasts as long.
 - *A nudge's talk shows only what's newly heard, and the line under the drawer gives the whole move's
   news. "Still move 2." lasts until the game next changes.*
 

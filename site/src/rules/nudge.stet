@@ -16,8 +16,8 @@ pub spec fn goes_on_with_latest(game: Game, slide: Move) -> Bool {
     and (latest.distance + slide.distance).floor_mod(game.drawer().length(slide.line.axis)) != 0
 }
 
-// The one move that does the work of the latest move and the slide.
-fn joined_move(game: Game, slide: Move) -> Move? {
+// The one move that would do the work of the latest move and the slide, whatever the talk.
+pub fn joined_move(game: Game, slide: Move) -> Move? {
   spec length = game.drawer().length(slide.line.axis)
   claim (result is not none) == goes_on_with_latest(game, slide)
   claim if result is some(whole) {

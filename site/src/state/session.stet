@@ -4,6 +4,7 @@ import ../rules/drawer { Move }
 import ../rules/game { Game }
 import ../rules/hint { Hint, hint_for }
 import ../rules/level { Level }
+import ../rules/nudge { joined_move }
 import ../rules/sitting { Sitting }
 import ../rules/whispers { Whisper, as_of }
 import ../views/scene { Scene }
@@ -29,6 +30,9 @@ pub helper session(level: Level, kept_moves: [Move], motion: slip, on.change: Ga
   // The game as the latest slide found it, if that was a nudge and nothing has changed since.
   var before_nudge: Game? = none
   pub live is_nudged = @before_nudge is not none
+
+  // Whether only the talk kept the latest slide from being a nudge, and nothing has changed since.
+  pub var is_parted_by_talk = false
 
   live said_before = @before_nudge?.log else as_of(@game.log, @moves.size - 1)
   live talk = playback(@game, @said_before)
@@ -69,6 +73,8 @@ pub helper session(level: Level, kept_moves: [Move], motion: slip, on.change: Ga
     if @moves.size == before.moves.size {
       @before_nudge = before
       show_slide(move)
+    } else {
+      @is_parted_by_talk = joined_move(before, move) is not none
     }
 
     if @game.outcome() == :won { on.win(@game) }
@@ -120,6 +126,7 @@ pub helper session(level: Level, kept_moves: [Move], motion: slip, on.change: Ga
     @recalled = none
     @hint = none
     @before_nudge = none
+    @is_parted_by_talk = false
     @talk.skip_to_end()
   }
 

@@ -37,6 +37,8 @@ pub view Play(level: Level, id: Str, number: Int?, caption: Str, onward: Onward)
 
   live latest = if @play.is_nudged {
     "{news(@play.game)} Still move {@play.game.moves.size}."
+  } else if @play.is_parted_by_talk {
+    "{news(@play.game)} That’s a new move, since the stop on the way changed the talk."
   } else {
     news(@play.game)
   }
