@@ -1,6 +1,6 @@
 import test_tabs { BoundingBox, BrowserTab, css, open_blank_tab, wait }
 import ../helpers { drag }
-import ../rules/drawer { column, row }
+import ../rules/drawer { Move, column, row }
 
 with test_tabs
 
@@ -42,4 +42,45 @@ test "on a phone on its side, what's said of a nudge is in sight" {
   for _ in 0..2 { drag(tab, row(2, 1)) }
   expect tab.has_text(css("#news"), "Still move 1.")
   expect_all_in_sight(tab)
+}
+
+test "on a phone on its side, every drawer is in sight with its buttons and its hint" {
+  set_time_limit(120s)
+  (width, height) = each((844, 390), (740, 360), (932, 430))
+  tab = open_on_phone("/?day=2027-03-01", width: width, height: height)
+  expect_all_in_sight(tab, width: width, height: height)
+  for number in 1..=24 {
+    // A best makes the fullest row of controls.
+    tab.store(:local, "progress", "\{\"fewest_moves\": \{\"level-{number}\": 12}}")
+    tab.visit("/?level={number}")
+    wait(1s)
+    expect_all_in_sight(tab, width: width, height: height)
+    tab.tap("Hint")
+    expect_all_in_sight(tab, width: width, height: height)
+  }
+}
+
+// The longest are from a search of 60,000 games in each of the fullest drawers.
+test "on a phone on its side, the longest lines are in sight, whatever card comes with them" {
+  set_time_limit(120s)
+  games: List<(Int, List<Move>, Text)> = [
+    (1, [row(0, 1), row(0, 1)], ".win"),
+    (24, [row(0, 2), column(2, -1), row(2, 1), column(4, -1), row(2, 2)], ".win"),
+    (12, [row(2, -1), column(3, -1), row(2, -1), row(2, 2)], ".dead-end"),
+    (20, [column(0, 1), row(2, -1), row(0, -1), row(0, -2)], ".leak"),
+    (23, [row(3, -1), row(0, 2), column(1, 2), column(1, -1)], ".leak"),
+    (24, [column(0, 1), row(0, 2), row(1, 2), row(1, 2)], ".leak"),
+  ]
+  (number, moves, card) = games[each(0..games.size)]
+  tab = open_on_phone("/?level={number}")
+  for move in moves { drag(tab, move) }
+  expect tab.count(css(card)) == 1
+  expect_all_in_sight(tab)
+}
+
+test "on an upright phone or a larger screen, the line is under the drawer" {
+  (width, height) = each((390, 844), (820, 1180), (1024, 600), (1280, 450))
+  tab = open_on_phone("/?level=5", width: width, height: height)
+  drawer = tab.bounding_box(css(".drawer"))
+  expect tab.bounding_box(css("#news")).y > drawer.y + drawer.height
 }
