@@ -10,7 +10,8 @@ secret leaks, the page names who carried it, and picking a face shows the drawer
 Each of a leak's arrows has its rumor's color, and those between the same two utensils run side by
 side. They pass behind the names. If the page misses a mouse's release, the line goes back when the
 mouse next moves, and no move is made. At a dead end, a card says what spoiled the plan, and offers
-the way back.
+the way back. On a phone on its side, the line under the drawer goes beside it, and the buttons stay
+in sight as the page scrolls. That's for windows from 736 to 960 wide, and up to 480 high.
 
     stet run --watch    # serves the page on port 8080
     stet test           # needs Node 22.15 or later, and Chromium
@@ -240,8 +241,8 @@ and Undo trust Stet's model of Maps, which leaves out their hash tables.
 - All that the page shows and does, including that it hands the rules the right moves, and saves
   every win, under the right level's name. Page tests read back the drawing, the plan, the chain, a
   dead end's card and marks, the menu and the scores, and try drags, fingers, taps, keys,
-  interruptions, small screens, midnight, full storage, damaged saves and two tabs. A mouse's lost
-  release is simulated, an arrow's color is read from its class, and that names stay clear of arrows
+  interruptions, held keys, small screens, midnight, full storage, damaged saves and two tabs. A
+  mouse's lost release is simulated, an arrow's color is read from its class, and that names stay clear of arrows
   is read from their mask. No test listens to the sound, and nobody has tried the page with a screen
   reader.
 

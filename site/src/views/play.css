@@ -46,3 +46,33 @@ header p { margin-top: 0.3rem; line-height: 1.45 }
   .stage { grid-area: stage; position: sticky; top: 1rem; align-self: start }
   .side { grid-area: side }
 }
+
+/* A phone on its side has no room under the drawer, so the line goes beside it. */
+@media (min-width: 46rem) and (max-width: 60rem) and (max-height: 30rem) {
+  main {
+    grid-template-columns: minmax(0, 1fr) clamp(20rem, 43vw, 23rem);
+    column-gap: 0.75rem;
+    padding: 0.5rem 0.75rem;
+  }
+
+  .stage {
+    top: 0.5rem;
+    display: grid;
+    grid-template-columns: 17rem minmax(0, 1fr);
+    gap: 0.75rem;
+  }
+
+  #news { align-self: center; margin-top: 0; font-size: 0.9rem }
+
+  /* A tall card scrolls the page as it takes the focus, which mustn't carry off the buttons. */
+  .side > :global(.controls) {
+    position: sticky;
+    top: 0;
+    z-index: 1;
+    margin-inline: -0.25rem;
+    padding-inline: 0.25rem;
+    background: var(--wall);
+  }
+
+  .side :global(.verdict :is(a, button)) { scroll-margin-top: 7rem }
+}
