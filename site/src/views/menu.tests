@@ -152,6 +152,16 @@ test "a won drawer that's picked again starts afresh, and keeps its best" {
   expect tab.is_disabled("Undo")
 }
 
+test "a link that's opened in a new tab leaves this tab's game alone" {
+  tab = open_level(1)
+  drag(tab, row(0, 2))
+  tab.click("Drawers")
+  tab.key_down("ctrl")
+  tab.click(css("dialog a[aria-current]"))
+  tab.key_up("ctrl")
+  expect move_count(tab) == "1" and tab.count(css(".win")) == 1
+}
+
 test "a game that couldn't be kept stays when its drawer is picked" {
   tab = open_level(5)
   drag(tab, row(2, 2))
