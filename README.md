@@ -206,7 +206,8 @@ and Undo trust Stet's model of Maps, which leaves out their hash tables.
   by the same rule. Counting the Undos, and finding where the solution was left, are only tested.
   (hint.stet, dead_end.stet)
 - **Asking again makes no search** while the page has a hint. That it keeps one while the game is
-  unchanged, and drops it at any change, is only tested. (../state/session.stet)
+  unchanged, and drops it at any change, is only tested. The proof trusts Stet's experimental model
+  of a page's vars. (../state/session.stet)
 - **The talk and the searches end.** That goes for a round of talk, a replay, the tracing of a leak,
   the search for a dead end, the solver and the junk drawer's dealer. It doesn't say how soon, or
   that they never panic.
@@ -238,13 +239,12 @@ and Undo trust Stet's model of Maps, which leaves out their hash tables.
   when they say that it will, at the lowest count nearby. Also that the hints put right a first slide
   that's a spot off, for three stars, wherever a nudge can.
 - That a junk drawer has no needless goal, and that each day gets its own and not the spare.
-- All that the page shows and does, including that it hands the rules the right moves, and saves
-  every win, under the right level's name. Page tests read back the drawing, the plan, the chain, a
-  dead end's card and marks, the menu and the scores, and try drags, fingers, taps, keys,
-  interruptions, held keys, small screens, midnight, full storage, damaged saves and two tabs. A
-  mouse's lost release is simulated, an arrow's color is read from its class, and that names stay clear of arrows
-  is read from their mask. No test listens to the sound, and nobody has tried the page with a screen
-  reader.
+- All that the page shows and does, including that it hands the rules the right moves, and saves every
+  win, under the right level's name. Page tests read back the drawing, the plan, the chain, a dead
+  end's card and marks, the menu and the scores, and try drags, fingers, taps, keys, interruptions,
+  held keys, small screens, midnight, full storage, damaged saves and two tabs. A mouse's lost release
+  is simulated, an arrow's color is read from its class, and that names stay clear of arrows is read
+  from their mask. No test listens to the sound, and nobody has tried the page with a screen reader.
 
 ## The code
 
