@@ -1,10 +1,8 @@
 import test_tabs { css, open_blank_tab, wait }
-import ./helpers { drag, drawn, move_count, open_level, point }
+import ./helpers { drag, drawn, first_plan, move_count, open_level, point }
 import ./rules/drawer { column, row }
 
 with test_tabs
-
-const first_plan = "ada . . / . . bea / pip . ."
 
 test "the first level is drawn with its rumors and its count" {
   tab = open_level(1)

@@ -1,16 +1,11 @@
 import test_tabs { BrowserTab, css, wait }
-import ../helpers { drag, drawn, move_count, open_level, point, press_all, tap }
+import ../helpers {
+  drag, drawn, first_plan, move_count, mute_for_speed, open_for_keys, open_level, point, press_all,
+  tap,
+}
 import ../rules/drawer { row }
 
 with test_tabs
-
-const first_plan = "ada . . / . . bea / pip . ."
-
-fn open_for_keys(number: Int) -> BrowserTab {
-  tab = open_level(number)
-  tab.focus(css("#board"))
-  tab
-}
 
 test "two taps in a line make a move" {
   tab = open_level(1)
@@ -111,9 +106,7 @@ test "whatever is played by key, the focus is on the drawer, or on the card that
 ) {
   set_time_limit(120s)
   tab = open_level(1)
-
-  // With no sound, this can run in the simulated browser, which is quicker.
-  tab.click("Turn sound off")
+  mute_for_speed(tab)
   tab.focus(css("#board"))
   tab.set_frame_rate(4)
   for stroke in strokes {

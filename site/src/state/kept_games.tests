@@ -1,5 +1,8 @@
 import test_tabs { BrowserTab, css, open_tab, wait }
-import ../helpers { drag, drawn, move_count, open_level }
+import ../helpers {
+  drag, drawn, first_plan, kept_text, move_count, open_level, pick_in_menu, played, star_total,
+  stars_shown, who_knows_of_party,
+}
 import ../rules/drawer { column, row }
 
 with test_tabs
@@ -9,20 +12,10 @@ fn reload(tab: BrowserTab) {
   wait(1s)
 }
 
-fn open_from_menu(tab: BrowserTab, number: Int) {
-  tab.click("Drawers")
-  tab.click(css("dialog a[href$='level={number}']"))
-}
-
-fn who_knows_of_party(tab: BrowserTab) -> List<Text> {
-  tab.texts(css(".piece:has(.known.rumor-party) text")).sorted()
-}
-
 test "a game outlasts another drawer, Back and a reload, until it's won" {
   set_time_limit(120s)
-  tab = open_level(5)
-  for move in [row(2, 2), column(1, -1)] { drag(tab, move) }
-  open_from_menu(tab, 1)
+  tab = played(5, [row(2, 2), column(1, -1)])
+  pick_in_menu(tab, 1)
   expect move_count(tab) == "0"
   tab.back()
   expect move_count(tab) == "2"
@@ -36,7 +29,7 @@ test "a game outlasts another drawer, Back and a reload, until it's won" {
   tab.click("Redo")
   wait(3s)
   drag(tab, row(1, 1))
-  expect move_count(tab) == "3" and tab.count(css(".win .earned")) == 3
+  expect move_count(tab) == "3" and stars_shown(tab) == 3
   reload(tab)
   expect move_count(tab) == "0" and tab.texts(css("#best")) == ["3"]
   expect tab.stored_keys(:local) == ["progress"]
@@ -48,7 +41,7 @@ test "a leak comes back with its chain, and a Restart from before a reload can't
   if each(true, false) {
     tab.reload()
   } else {
-    for number in [2, 1] { open_from_menu(tab, number) }
+    for number in [2, 1] { pick_in_menu(tab, number) }
   }
 
   expect tab.texts(css(".chain b")) == ["Ada", "Bea", "Pip"] and tab.count(css("#best")) == 0
@@ -59,8 +52,7 @@ test "a leak comes back with its chain, and a Restart from before a reload can't
 
 test "Undo, Redo and Restart are each kept, even to and from a win" {
   set_time_limit(120s)
-  tab = open_level(1)
-  for move in [column(1, 1), column(1, -1), row(0, 2)] { drag(tab, move) }
+  tab = played(1, [column(1, 1), column(1, -1), row(0, 2)])
   other = open_level(1)
   for (button, count) in [
     ("Undo", "2"), ("Redo", "0"), ("Undo", "2"), ("Undo", "1"), ("Redo", "2"), ("Restart", "0"),
@@ -89,7 +81,7 @@ test "of two tabs on one drawer, each has its own game, and the last change is k
   // These change nothing, so they mustn't wipe the other tab's game.
   for key in ["r", "z", "y", "h"] { second.press(key) }
   drag(second, row(0, 3))
-  open_from_menu(second, 2)
+  pick_in_menu(second, 2)
   second.back()
   wait(1s)
   expect move_count(second) == "1"
@@ -114,27 +106,19 @@ test "a junk drawer's game comes back at its own day's address, and no other's" 
   expect drawn(tab) == left and move_count(tab) == "1"
 }
 
-fn kept_text(row_index: Int, distance: Int) -> Text {
-  json.fill(
-    `{"moves": [{"line": {"axis": "row", "index": ?}, "distance": ?}]}`,
-    row_index,
-    distance,
-  )
-}
-
 test "a damaged game starts afresh, earns nothing, and costs no best and no other game" {
   set_time_limit(120s)
   (first, second) = (open_level(1), open_level(5))
   first.store(:local, "progress", `{"fewest_moves": {"level-1": 2, "level-3": 2}}`)
   drag(first, row(0, 1))
   drag(second, row(2, 2))
-  expect first.stored(:local, "game/level-1") == kept_text(0, 1)
+  expect first.stored(:local, "game/level-1") == kept_text([row(0, 1)])
 
   // Row 9, a full turn, a win, and some that can't be read.
   texts: List<Text> = [
-    kept_text(8, 1),
-    kept_text(0, 3),
-    kept_text(0, 2),
+    kept_text([row(8, 1)]),
+    kept_text([row(0, 3)]),
+    kept_text([row(0, 2)]),
     "",
     "null",
     `{"moves": [{"line"`,
@@ -143,7 +127,7 @@ test "a damaged game starts afresh, earns nothing, and costs no best and no othe
     first.store(:local, "game/level-1", text)
     for tab in [first, second] { reload(tab) }
     expect move_count(first) == "0" and first.is_disabled("Undo") and move_count(second) == "1"
-    expect first.texts(css("#best")) == ["2"] and first.texts(css("#star-total")) == ["★ 5/72"]
+    expect first.texts(css("#best")) == ["2"] and star_total(first) == "★ 5/72"
   }
 
   drag(first, row(0, 1))
@@ -154,12 +138,12 @@ test "a damaged game starts afresh, earns nothing, and costs no best and no othe
 test "a kept slide of any distance can be undone and redone" {
   set_time_limit(120s)
   tab = open_level(1)
-  tab.store(:local, "game/level-1", kept_text(0, each(Int.max_value(), Int.min_value())))
+  tab.store(:local, "game/level-1", kept_text([row(0, each(Int.max_value(), Int.min_value()))]))
   reload(tab)
   expect drawn(tab) == ". ada . / . . bea / pip . ."
   tab.click("Undo")
   wait(4s)
-  expect drawn(tab) == "ada . . / . . bea / pip . ."
+  expect drawn(tab) == first_plan
   tab.click("Redo")
   wait(4s)
   expect drawn(tab) == ". ada . / . . bea / pip . ."

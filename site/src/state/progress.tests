@@ -1,6 +1,6 @@
 import random
 import test_tabs { BrowserTab, css, open_blank_tab, wait }
-import ../helpers { drag }
+import ../helpers { drag, mute_for_speed, star_total }
 import ../rules/drawer { row }
 
 fn open_with_progress(address: Str, text: Str) -> BrowserTab {
@@ -10,8 +10,6 @@ fn open_with_progress(address: Str, text: Str) -> BrowserTab {
   wait(1s)
   tab
 }
-
-fn star_total(tab: BrowserTab) -> Text { tab.texts(css("#star-total")).join("") }
 
 test "a damaged best costs no other, and the next win replaces it" with test_tabs {
   set_time_limit(120s)
@@ -93,10 +91,10 @@ fn bests_shown(tab: BrowserTab) -> Map<Text, Int> {
   shown
 }
 
-// By key and with no sound, this can run in the simulated browser, which is quicker.
+// This plays by key, since the simulated browser has no layout to drag in.
 fn win_first_level(tab: BrowserTab) {
   tab.visit("/?level=1")
-  tab.click("Turn sound off")
+  mute_for_speed(tab)
   for key in "space right right space".words() { tab.press_in(css("#board"), key) }
   expect tab.texts(css("#best")) == ["1"]
 }

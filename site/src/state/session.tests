@@ -1,29 +1,13 @@
 import random
 import test_tabs { BrowserTab, css, open_tab, wait }
-import ../helpers { drag, drawn, move_count, open_level, point, press_all, tap }
+import ../helpers {
+  click, drag, drawn, kept_text, move_count, mute_for_speed, open_level, played, point, press_all,
+  remark, stars_shown, tap, who_knows_of_party,
+}
 import ../levels/chapters { levels }
 import ../rules/drawer { Spot, column, row }
 
 with test_tabs
-
-fn played(number: Int, moves: [Move]) -> BrowserTab {
-  tab = open_level(number)
-  for move in moves { drag(tab, move) }
-  tab
-}
-
-fn click(tab: BrowserTab, label: Str) {
-  tab.click(label)
-  wait(3s)
-}
-
-fn remark(tab: BrowserTab) -> Text { tab.texts(css("#news")).join("") }
-
-fn stars_shown(tab: BrowserTab) -> Int { tab.count(css(".win .earned")) }
-
-fn who_knows_of_party(tab: BrowserTab) -> List<Text> {
-  tab.texts(css(".piece:has(.known.rumor-party) text")).sorted()
-}
 
 test "a slide that stops short is put right in the same move, and earns three stars" {
   tab = played(1, [row(0, 1), row(0, 1)])
@@ -103,8 +87,7 @@ test "a dead end's card and hint go by the joined count" {
 
 test "a game that was kept before there were nudges opens with the moves that it had" {
   tab = open_level(5)
-  slide = `{"line": {"axis": "row", "index": 2}, "distance": 1}`
-  tab.store(:local, "game/level-5", "\{\"moves\": [{slide}, {slide}]}")
+  tab.store(:local, "game/level-5", kept_text([row(2, 1), row(2, 1)]))
   tab.reload()
   expect move_count(tab) == "2" and drawn(tab).ends_with("/ . ada . .")
   click(tab, "Undo")
@@ -198,7 +181,7 @@ test "any slide that goes on with the latest move is said to be joined, or is to
   drawer = levels[number - 1].drawer
   var rng = random.new(number)
   tab = open_level(number)
-  tab.click("Turn sound off")
+  mute_for_speed(tab)
   tab.set_frame_rate(4)
   var cursor = Spot { row: 0, column: 0 }, latest: Move? = none, explained = 0
   for _ in 0..60 {

@@ -1,5 +1,8 @@
 import test_tabs { BrowserTab, css, wait }
-import ../helpers { down_and_up, drag, drawn, move_count, open_level, point }
+import ../helpers {
+  click, dead_end_card, down_and_up, drag, drawn, move_count, mute_for_speed, open_for_keys,
+  open_level, played, point, remark,
+}
 import ../rules/cutlery { Rumor }
 import ../rules/drawer { Move, column, row }
 
@@ -7,15 +10,6 @@ with test_tabs
 
 const gus_is_tangled =
   "The party is tangled for Gus. Ada, Bea and Cleo would each let slip the cake."
-
-fn played(number: Int, moves: [Move]) -> BrowserTab {
-  tab = open_level(number)
-  for move in moves { drag(tab, move) }
-  tab
-}
-
-// The card's reasons, and then its spoiling move. It's empty if there's no card.
-fn card(tab: BrowserTab) -> List<Text> { tab.texts(css(".dead-end p, #spoiling-move")) }
 
 // The goals that the plan marks, which have to be the very ones that the badges do.
 fn marked(tab: BrowserTab) -> List<Text> {
@@ -27,31 +21,24 @@ fn marked(tab: BrowserTab) -> List<Text> {
   })
 }
 
-fn remark(tab: BrowserTab) -> Text { tab.texts(css("#news")).join("") }
-
-fn click(tab: BrowserTab, label: Str) {
-  tab.click(label)
-  wait(3s)
-}
-
 test "a dead end lasts through more moves, gives way to a leak, and is left by Go back" {
   set_time_limit(120s)
   tab = played(5, [row(1, 1)])
-  expect card(tab) == [gus_is_tangled, "Since move 1"]
+  expect dead_end_card(tab) == [gus_is_tangled, "Since move 1"]
   expect remark(tab).ends_with("the cake. It’s a dead end since move 1.")
   for distance in [1, -1] { drag(tab, column(2, distance)) }
-  expect move_count(tab) == "3" and card(tab) == [gus_is_tangled, "Since move 1"]
+  expect move_count(tab) == "3" and dead_end_card(tab) == [gus_is_tangled, "Since move 1"]
   drag(tab, row(0, 1))
-  expect tab.count(css(".leak")) == 1 and card(tab).is_empty()
+  expect tab.count(css(".leak")) == 1 and dead_end_card(tab).is_empty()
   expect not remark(tab).contains("dead end") and marked(tab).is_empty()
   tab.click("On move 1, Cleo nestled with Ada.")
   expect marked(tab).is_empty()
   click(tab, "Undo")
-  expect card(tab) == [gus_is_tangled, "Since move 1"] and marked(tab) == ["Gus party"]
+  expect dead_end_card(tab) == [gus_is_tangled, "Since move 1"] and marked(tab) == ["Gus party"]
   click(tab, "Go back")
-  expect move_count(tab) == "0" and card(tab).is_empty() and tab.is_focused(css("#board"))
+  expect move_count(tab) == "0" and dead_end_card(tab).is_empty() and tab.is_focused(css("#board"))
   click(tab, "Redo")
-  expect move_count(tab) == "1" and card(tab) == [gus_is_tangled, "Since move 1"]
+  expect move_count(tab) == "1" and dead_end_card(tab) == [gus_is_tangled, "Since move 1"]
   for _ in 0..2 { click(tab, "Redo") }
   expect move_count(tab) == "3" and tab.count(css("#best")) == 0
 }
@@ -59,9 +46,9 @@ test "a dead end lasts through more moves, gives way to a leak, and is left by G
 test "the hint and Go back take back just the spoiling move, and that game is kept" {
   set_time_limit(120s)
   tab = played(5, [row(1, 2), column(0, 1)])
-  expect card(tab).is_empty()
+  expect dead_end_card(tab).is_empty()
   drag(tab, column(3, 1))
-  expect card(tab)
+  expect dead_end_card(tab)
     == ["The party is tangled for Gus. Ada and Bea would each let slip the cake.", "Since move 3"]
   tab.click("Hint")
   expect remark(tab) == "This game can’t be won. Undo 1 move and ask again."
@@ -80,26 +67,26 @@ const after_first_move = "kit . . flo / . bea . dot / cleo ada . pip / . fern . 
 test "picking the spoiling move shows that moment, and Go back works from there" {
   set_time_limit(120s)
   tab = played(23, [row(2, 1)])
-  expect card(tab) == [buried_for_three("party", "Fern"), "Since move 1"]
+  expect dead_end_card(tab) == [buried_for_three("party", "Fern"), "Since move 1"]
   drag(tab, row(0, 2))
   present = drawn(tab)
   both: List<Text> = [
     buried_for_three("party", "Fern"), buried_for_three("gift", "Flo"), "Since move 1",
   ]
-  expect card(tab) == both and present != after_first_move
+  expect dead_end_card(tab) == both and present != after_first_move
   expect marked(tab)
     == ["Bea party", "Cleo party", "Dot party", "Bea gift", "Cleo gift", "Dot gift"]
   tab.click("Hint")
   tab.click("Since move 1")
   expect marked(tab) == ["Bea party", "Cleo party", "Dot party"]
-  expect drawn(tab) == after_first_move and card(tab) == both and move_count(tab) == "2"
+  expect drawn(tab) == after_first_move and dead_end_card(tab) == both and move_count(tab) == "2"
   expect remark(tab) == "This is the drawer just after move 1, which led to the dead end."
   expect tab.attribute(css("#spoiling-move"), "aria-pressed") == "true"
   tab.click("Since move 1")
   expect drawn(tab) == present and tab.attribute(css("#spoiling-move"), "aria-pressed") == "false"
   tab.click("Since move 1")
   click(tab, "Go back")
-  expect move_count(tab) == "0" and card(tab).is_empty()
+  expect move_count(tab) == "0" and dead_end_card(tab).is_empty()
   expect drawn(tab) == "kit . . flo / . bea . dot / ada . pip cleo / . fern . fitz"
 }
 
@@ -120,9 +107,9 @@ test "taking hold of the drawer returns to the present, before any move is made"
 
 test "a goal that a fork may yet meet isn't marked" {
   tab = played(20, [row(1, 1)])
-  expect card(tab).is_empty() and marked(tab).is_empty()
+  expect dead_end_card(tab).is_empty() and marked(tab).is_empty()
   drag(tab, row(1, -2))
-  expect card(tab)
+  expect dead_end_card(tab)
     == ["The cake is tangled for Gus. Ada and Bea would each let slip the party.", "Since move 2"]
   expect marked(tab) == ["Gus cake"]
     and tab.count(css("[data-utensil=gus] .wanted.rumor-gift")) == 1
@@ -131,22 +118,22 @@ test "a goal that a fork may yet meet isn't marked" {
 test "a cornered game's card says that every move leaks" {
   tab = played(21, [row(0, 1), row(2, -1), column(1, 2)])
   expect drawn(tab) == "cleo edie flo . / . fern pip . / . kit . ada / . kay . bea"
-  expect card(tab) == ["You’re cornered: every move leaks.", "Since move 3"]
+  expect dead_end_card(tab) == ["You’re cornered: every move leaks.", "Since move 3"]
   expect marked(tab).is_empty()
   click(tab, "Go back")
-  expect move_count(tab) == "2" and card(tab).is_empty()
+  expect move_count(tab) == "2" and dead_end_card(tab).is_empty()
 }
 
 test "the card offers Restart just when Undo can't go back far enough" {
   set_time_limit(120s)
   tab = open_level(5)
-  tab.click("Turn sound off")
+  mute_for_speed(tab)
   tab.focus(css("#board"))
   slides = each(999, 1000)
   for key in "down space right space right {down_and_up(slides)} h".words() { tab.press(key) }
 
   wait(3s)
-  expect card(tab) == [gus_is_tangled, "Since move 1"]
+  expect dead_end_card(tab) == [gus_is_tangled, "Since move 1"]
   (offer, advice) = if slides == 999 {
     ("Go back", "Undo 1,000 moves")
   } else {
@@ -156,24 +143,23 @@ test "the card offers Restart just when Undo can't go back far enough" {
   expect tab.texts(css("#way-back")) == [offer]
   expect remark(tab) == "This game can’t be won. {advice} and ask again."
   tab.click(css("#way-back"))
-  expect move_count(tab) == "0" and card(tab).is_empty()
+  expect move_count(tab) == "0" and dead_end_card(tab).is_empty()
   expect tab.is_disabled("Redo") == (slides == 1000) and tab.is_disabled("Undo") == (slides == 999)
 }
 
 test "the card waits for the spoiling move's talk, and stays through a later move's unless it leaks" {
-  tab = open_level(5)
-  tab.focus(css("#board"))
+  tab = open_for_keys(5)
   for key in "down space right space".words() { tab.press(key) }
   wait(500ms)
-  expect tab.count(css(".flight")) > 0 and card(tab).is_empty()
+  expect tab.count(css(".flight")) > 0 and dead_end_card(tab).is_empty()
   expect not remark(tab).contains("dead end") and marked(tab).is_empty()
   wait(3s)
   for key in "right space down space".words() { tab.press(key) }
-  expect move_count(tab) == "2" and card(tab) == [gus_is_tangled, "Since move 1"]
+  expect move_count(tab) == "2" and dead_end_card(tab) == [gus_is_tangled, "Since move 1"]
   expect marked(tab) == ["Gus party"]
   for key in "space down space space right space".words() { tab.press(key) }
   expect remark(tab).contains("Pip") and not remark(tab).contains("dead end")
-  expect card(tab).is_empty() and tab.count(css(".leak")) == 0
+  expect dead_end_card(tab).is_empty() and tab.count(css(".leak")) == 0
 }
 
 test "on any screen, the card takes no focus, scrolls nothing and fits" {
@@ -191,6 +177,6 @@ test "on any screen, the card takes no focus, scrolls nothing and fits" {
   before = tab.bounding_box(css("h2"))
   tab.press("space")
   wait(3s)
-  expect card(tab).size == 2 and tab.is_focused(css("#board"))
+  expect dead_end_card(tab).size == 2 and tab.is_focused(css("#board"))
   expect tab.bounding_box(css("h2")) == before and not tab.overflows_horizontally(css("html"))
 }

@@ -1,5 +1,7 @@
 import test_tabs { BrowserTab, css }
-import ../helpers { down_and_up, drag, move_count, open_level, press_all }
+import ../helpers {
+  down_and_up, drag, move_count, mute_for_speed, open_level, played, press_all, remark, stars_shown,
+}
 import ../rules/drawer { column, row }
 
 with test_tabs
@@ -7,13 +9,13 @@ with test_tabs
 test "a hint names a move and marks its line, until something moves" {
   tab = open_level(4)
   tab.click("Hint")
-  expect tab.texts(css("#news")) == ["Slide column 4 up by 1, and you can finish in 1 more."]
+  expect remark(tab) == "Slide column 4 up by 1, and you can finish in 1 more."
   expect tab.attribute(css(".suggestion .lane"), "x") == "336"
   expect tab.count(css(".suggestion [transform$='rotate(90) scale(-1 1)']")) == 1
   drag(tab, column(3, -1))
   expect tab.count(css(".suggestion")) == 0
   tab.press("h")
-  expect tab.texts(css("#news")) == ["Slide row 1 right by 2, and you’re done."]
+  expect remark(tab) == "Slide row 1 right by 2, and you’re done."
   expect tab.count(css(".suggestion path")) == 2
   drag(tab, row(0, 2))
   expect tab.is_disabled("Hint")
@@ -25,30 +27,29 @@ test "a hint says how far to go back from a dead end" {
   drag(tab, column(3, 1))
   drag(tab, column(0, 1))
   tab.click("Hint")
-  expect tab.texts(css("#news")) == ["This game can’t be won. Undo 2 moves and ask again."]
+  expect remark(tab) == "This game can’t be won. Undo 2 moves and ask again."
   expect tab.count(css(".suggestion")) == 0
 }
 
-// By key and with no sound, this can run in the simulated browser, which is quicker.
+// This plays by key, since the simulated browser has no layout to drag in.
 test "a hint says to Restart just when Undo can't go back far enough" {
   set_time_limit(120s)
   tab = open_level(5)
-  tab.click("Turn sound off")
+  mute_for_speed(tab)
   tab.focus(css("#board"))
 
   // The first slide leaves the solution for no dead end, and the rest are of an empty column.
   for key in "down space right right space {down_and_up(999)} h".words() { tab.press(key) }
 
-  expect tab.texts(css("#news"))
-    == ["There’s no quick way from here. Undo 1,000 moves and ask again."]
+  expect remark(tab) == "There’s no quick way from here. Undo 1,000 moves and ask again."
   for key in "space up space h".words() { tab.press(key) }
-  expect tab.texts(css("#news")) == ["There’s no quick way from here. Restart and ask again."]
+  expect remark(tab) == "There’s no quick way from here. Restart and ask again."
 
   // That leaves 1,000 moves, but only 999 Undos.
   for key in ["z", "h"] { tab.press(key) }
-  expect tab.texts(css("#news")) == ["There’s no quick way from here. Restart and ask again."]
+  expect remark(tab) == "There’s no quick way from here. Restart and ask again."
   for key in ["r", "h"] { tab.press(key) }
-  expect tab.texts(css("#news")) == ["Slide row 3 right by 2, and you can finish in 2 more."]
+  expect remark(tab) == "Slide row 3 right by 2, and you can finish in 2 more."
 }
 
 test "a hint gives the nudge that earns three stars" {
@@ -56,14 +57,14 @@ test "a hint gives the nudge that earns three stars" {
   tab = open_level(23)
   drag(tab, row(1, 2))
   tab.click("Hint")
-  expect tab.texts(css("#news")) == ["Slide row 2 right by 1, and you can finish in 4 more."]
+  expect remark(tab) == "Slide row 2 right by 1, and you can finish in 4 more."
   drag(tab, row(1, 1))
-  expect tab.texts(css("#move-count")) == ["1"]
+  expect move_count(tab) == "1"
 }
 
 fn ask_for_hint(tab: BrowserTab) -> Text {
   tab.click("Hint")
-  tab.texts(css("#news")).join("")
+  remark(tab)
 }
 
 // Makes each slide that the hints name, until the game is won. Gives its count and its stars.
@@ -76,19 +77,18 @@ fn follow_hints(tab: BrowserTab) -> (Text, Int) {
     drag(tab, if axis == "row" { row(index, distance) } else { column(index, distance) })
   }
 
-  (move_count(tab), tab.count(css(".win .earned")))
+  (move_count(tab), stars_shown(tab))
 }
 
 test "a hint gives the nudge that saves the second star, but none in a tie" {
   set_time_limit(120s)
-  tab = open_level(1)
-  for move in [row(2, -1), row(1, -1)] { drag(tab, move) }
+  tab = played(1, [row(2, -1), row(1, -1)])
   expect ask_for_hint(tab) == "Slide row 2 left by 1, and you’re done."
   expect follow_hints(tab) == ("2", 2)
   tab.click("Restart")
   drag(tab, row(2, 1))
   expect ask_for_hint(tab).ends_with("and you’re done.")
-  expect follow_hints(tab) == ("2", 2) and not tab.has_text(css("#news"), "Still move")
+  expect follow_hints(tab) == ("2", 2) and not remark(tab).contains("Still move")
 }
 
 test "the hints win at the lowest count when that takes a nudge and more moves" {
@@ -127,11 +127,11 @@ test "holding H gives the hint of one press, with no further wait" {
   set_time_limit(30s)
   tab = hard_to_hint()
   hold(tab, "h", 60)
-  expect tab.texts(css("#news")) == [no_quick_way]
+  expect remark(tab) == no_quick_way
   tab.press("z")
   expect move_count(tab) == "0"
   tab.press("h")
-  expect tab.texts(css("#news")) == ["Slide row 1 right by 2, and you can finish in 4 more."]
+  expect remark(tab) == "Slide row 1 right by 2, and you can finish in 4 more."
 }
 
 // It's proved that asking makes no search while there's a hint.
@@ -143,7 +143,7 @@ test "a hint stays for as long as the game is unchanged" {
   for keys in ["y", "space right escape", "space down up space"] { press_all(tab, keys) }
   drag(tab, row(0, 5))
   for target in ["Turn sound off", "Drawers", css("dialog a[aria-current]")] { tab.click(target) }
-  expect tab.texts(css("#news")) == [no_quick_way] and ask_for_hint(tab) == no_quick_way
+  expect remark(tab) == no_quick_way and ask_for_hint(tab) == no_quick_way
 }
 
 test "holding Z goes on undoing" {

@@ -1,16 +1,12 @@
 import test_tabs { BrowserTab, css, wait }
-import ../helpers { drag, drawn, move_count, open_level }
+import ../helpers { drag, drawn, is_in_sight, move_count, open_level, played, remark }
 import ../rules/drawer { column, row }
 
 with test_tabs
 
 // Level 15 starts as "ada . bea pip / . . kit . / . fern . .". Ada drops beside Fern and hears
 // about the party, goes back up, and then her row wraps Pip round to lie beside her.
-fn leak_two_secrets() -> BrowserTab {
-  tab = open_level(15)
-  for move in [column(0, -1), column(0, 1), row(0, 1)] { drag(tab, move) }
-  tab
-}
+fn leak_two_secrets() -> BrowserTab { played(15, [column(0, -1), column(0, 1), row(0, 1)]) }
 
 test "a leak names each chain, with the move of each link" {
   tab = leak_two_secrets()
@@ -27,7 +23,7 @@ test "picking a link shows the drawer as it was then, and picking it again comes
   tab = leak_two_secrets()
   tab.click("On move 1, Fern passed it on to Ada.")
   expect drawn(tab) == ". . bea pip / . . kit . / ada fern . ."
-  expect tab.texts(css("#news")) == ["On move 1, Fern passed it on to Ada."]
+  expect remark(tab) == "On move 1, Fern passed it on to Ada."
   expect tab.attribute(css(".thread"), "data-link") == "fern ada"
 
   // It runs leftward, from the edge of Fern's face to just short of Ada's.
@@ -64,13 +60,7 @@ test "on a phone, picking a face brings the drawer into sight" {
   drag(tab, row(1, -1))
   tab.click("Bea knew from the start.")
   wait(1s)
-  expect shows_whole_drawer(tab, 640)
-}
-
-// The browser scrolls by whole pixels, so a fraction of one may be left over.
-fn shows_whole_drawer(tab: BrowserTab, window_height: Int) -> Bool {
-  board = tab.bounding_box(css("#board"))
-  board.y > -1.0 and board.y + board.height < F64(window_height) + 1.0
+  expect is_in_sight(tab.bounding_box(css("#board")), 360, 640)
 }
 
 test "on any screen, each button of a leak's card leaves the whole drawer in sight" {
@@ -91,6 +81,6 @@ test "on any screen, each button of a leak's card leaves the whole drawer in sig
   ] {
     tab.click(button)
     wait(1s)
-    expect shows_whole_drawer(tab, height)
+    expect is_in_sight(tab.bounding_box(css("#board")), width, height)
   }
 }

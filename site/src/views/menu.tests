@@ -1,7 +1,10 @@
 import random
 import test_tabs { BrowserTab, css, open_tab, wait }
 import time
-import ../helpers { drag, drawn, move_count, open_level, press_all }
+import ../helpers {
+  dead_end_card, drag, drawn, first_plan, kept_text, move_count, mute_for_speed, open_level,
+  pick_in_menu, played, press_all, remark,
+}
 import ../levels/daily
 import ../rules/drawer { column, row }
 
@@ -55,9 +58,8 @@ test "the menu shows how each kept game stands as it opens, in any tab" {
   set_time_limit(120s)
   early = open_level(2)
   expect kept_games_shown(early).is_empty()
-  tab = open_level(19)
-  for move in [row(3, -1), row(1, 1)] { drag(tab, move) }
-  card = tab.texts(css(".dead-end p, #spoiling-move"))
+  tab = played(19, [row(3, -1), row(1, 1)])
+  card = dead_end_card(tab)
   expect card == [
     "The gift is buried for Cleo and Dot. No spoon knows it. Fern has heard it, but her newest is the cake.",
     "Since move 2",
@@ -69,19 +71,15 @@ test "the menu shows how each kept game stands as it opens, in any tab" {
   }
 
   early.visit("/?level=19")
-  expect early.texts(css(".dead-end p, #spoiling-move")) == card
-  early.store(
-    :local,
-    "game/level-19",
-    `{"moves": [{"line": {"axis": "row", "index": 8}, "distance": 1}]}`,
-  )
+  expect dead_end_card(early) == card
+  early.store(:local, "game/level-19", kept_text([row(8, 1)]))
   expect kept_games_shown(early) == ["1", "leaked", "14", "1 move"]
 }
 
 test "the menu shows no game for a drawer that would open afresh" {
   tab = open_tab("/?level=2")
-  win = `{"moves": [{"line": {"axis": "row", "index": 0}, "distance": 2}]}`
-  tab.store(:local, "game/level-1", each(win, `{"moves": []}`, `{"moves": [`))
+  win = kept_text([row(0, 2)])
+  tab.store(:local, "game/level-1", each(win, kept_text([]), `{"moves": [`))
   expect kept_games_shown(tab).is_empty() and tab.stored_keys(:local) == ["game/level-1"]
 }
 
@@ -96,20 +94,15 @@ test "the menu shows today's game, and drops it at midnight" {
   expect tab.count(css(".kept")) == 0
 }
 
-fn pick(tab: BrowserTab, number: Int) {
-  tab.click("Drawers")
-  tab.click(css("dialog a[href$='level={number}']"))
-}
-
 test "picking the drawer on the screen opens another tab's game, and then leaves it be" {
   set_time_limit(120s)
   (first, second) = (open_level(5), open_level(5))
   for move in [row(2, 2), column(1, -1)] { drag(second, move) }
   second.close()
-  pick(first, 5)
+  pick_in_menu(first, 5)
   expect move_count(first) == "2" and drawn(first) == "pip . . bea / . ada cleo . / . gus . ."
   first.click("Undo")
-  pick(first, 5)
+  pick_in_menu(first, 5)
   expect move_count(first) == "1"
   first.click("Redo")
   expect move_count(first) == "2"
@@ -119,9 +112,9 @@ test "picking the very game that's on the screen leaves even its hint and its wo
   tab = open_level(5)
   for _ in 0..2 { drag(tab, row(2, 1)) }
   if each(true, false) { tab.click("Hint") }
-  said = tab.texts(css("#news"))
-  pick(tab, 5)
-  expect tab.texts(css("#news")) == said
+  said = remark(tab)
+  pick_in_menu(tab, 5)
+  expect remark(tab) == said
 }
 
 test "a game that's picked takes the place of a win, and of all that was said about it" {
@@ -129,9 +122,9 @@ test "a game that's picked takes the place of a win, and of all that was said ab
   (first, second) = (open_level(1), open_level(1))
   for _ in 0..2 { drag(first, row(0, 1)) }
   drag(second, row(1, 1))
-  pick(first, 1)
+  pick_in_menu(first, 1)
   expect first.texts(css(".chain b")) == ["Ada", "Bea", "Pip"] and first.count(css(".win")) == 0
-  expect first.texts(css("#news")) == second.texts(css("#news"))
+  expect remark(first) == remark(second)
 }
 
 test "picking today's drawer while it's on the screen opens another tab's game" {
@@ -146,8 +139,8 @@ test "picking today's drawer while it's on the screen opens another tab's game" 
 test "a won drawer that's picked again starts afresh, and keeps its best" {
   tab = open_level(1)
   drag(tab, row(0, 2))
-  pick(tab, 1)
-  expect drawn(tab) == "ada . . / . . bea / pip . ." and move_count(tab) == "0"
+  pick_in_menu(tab, 1)
+  expect drawn(tab) == first_plan and move_count(tab) == "0"
   expect tab.texts(css("#best")) == ["1"] and tab.count(css(".win")) == 0
   expect tab.is_disabled("Undo")
 }
@@ -167,7 +160,7 @@ test "a game that couldn't be kept stays when its drawer is picked" {
   drag(tab, row(2, 2))
   tab.set_storage_full(true)
   drag(tab, column(1, -1))
-  pick(tab, 5)
+  pick_in_menu(tab, 5)
   expect move_count(tab) == "2"
 }
 
@@ -184,7 +177,7 @@ test "picking a drawer gives the game that the menu shows, though another tab ha
 
   // A pick changes nothing that's kept, and has no say in the drawer's next opening.
   expect tab.stored(:local, "game/level-5") == kept
-  pick(tab, 1)
+  pick_in_menu(tab, 1)
   tab.back()
   expect move_count(tab) == move_count(other)
 }
@@ -215,7 +208,7 @@ test "whatever two tabs have played, a pick gives the game that the menu shows" 
   set_time_limit(120s)
   var rng = random.new(each(0..24))
   (tab, other, onlooker) = (open_level(1), open_level(1), open_level(1))
-  tab.click("Turn sound off")
+  mute_for_speed(tab)
   for player in [tab, other] { player.set_frame_rate(4) }
   start = game_shown(tab)
   for _ in 0..4 {

@@ -1,5 +1,5 @@
 import test_tabs { BrowserTab, css, wait }
-import ../helpers { drag, open_level, point }
+import ../helpers { drag, open_level, point, remark }
 import ../rules/drawer { column, row }
 
 with test_tabs
@@ -20,15 +20,14 @@ test "the plan lists who must learn each rumor, and who must never hear it" {
 test "the plan and the news follow what's heard" {
   tab = open_level(5)
   drag(tab, row(2, 2))
-  expect tab.texts(css("#news")) == ["Nobody heard anything new."]
+  expect remark(tab) == "Nobody heard anything new."
   drag(tab, row(1, 1))
-  expect tab.texts(css("#news")) == ["Cleo heard about the cake."]
+  expect remark(tab) == "Cleo heard about the cake."
   expect tab.texts(css("#plan-cake .heard b")) == ["Cleo"]
   expect tab.count(css("#plan-party .heard")) == 0
   drag(tab, row(2, 2))
-  expect tab.texts(css("#news")) == [
-    "Cleo and Bea heard about the party. Ada heard about the cake. It’s a dead end since move 3.",
-  ]
+  expect remark(tab)
+    == "Cleo and Bea heard about the party. Ada heard about the cake. It’s a dead end since move 3."
   expect tab.texts(css("#told")) == ["2 of 3 told"]
 }
 

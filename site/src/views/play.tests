@@ -1,5 +1,5 @@
 import test_tabs { BoundingBox, BrowserTab, css, open_blank_tab, wait }
-import ../helpers { drag }
+import ../helpers { drag, is_in_sight, remark, remark_line }
 import ../rules/drawer { Move, column, row }
 
 with test_tabs
@@ -14,18 +14,12 @@ fn open_on_phone(address: Str, width: Int = 844, height: Int = 390) -> BrowserTa
   tab
 }
 
-// The browser scrolls by whole pixels, so a fraction of one may be left over.
-fn is_inside(box: BoundingBox, width: Int, height: Int) -> Bool {
-  min(box.x, box.y) > -1.0
-    and box.x + box.width < F64(width) + 1.0
-    and box.y + box.height < F64(height) + 1.0
-}
-
 fn expect_all_in_sight(tab: BrowserTab, width: Int = 844, height: Int = 390) {
-  words = tab.bounding_box(css("#news"))
-  expect is_inside(words, width, height) and not tab.overflows_horizontally(css("html, #news"))
+  words = tab.bounding_box(remark_line)
+  expect is_in_sight(words, width, height)
+  for target in [css("html"), remark_line] { expect not tab.overflows_horizontally(target) }
   for box in tab.bounding_boxes(css("#board, .controls button")) {
-    expect is_inside(box, width, height) and not box.overlaps(words)
+    expect is_in_sight(box, width, height) and not box.overlaps(words)
   }
 }
 
@@ -33,14 +27,14 @@ test "on a phone on its side, a hint that says to undo is in sight" {
   tab = open_on_phone("/?level=17")
   for move in [row(0, 1), row(2, -1)] { drag(tab, move) }
   tab.tap("Hint")
-  expect tab.texts(css("#news")) == ["There’s no quick way from here. Undo 2 moves and ask again."]
+  expect remark(tab) == "There’s no quick way from here. Undo 2 moves and ask again."
   expect_all_in_sight(tab)
 }
 
 test "on a phone on its side, what's said of a nudge is in sight" {
   tab = open_on_phone("/?level=5")
   for _ in 0..2 { drag(tab, row(2, 1)) }
-  expect tab.has_text(css("#news"), "Still move 1.")
+  expect remark(tab).contains("Still move 1.")
   expect_all_in_sight(tab)
 }
 
@@ -82,5 +76,5 @@ test "on an upright phone or a larger screen, the line is under the drawer" {
   (width, height) = each((390, 844), (820, 1180), (1024, 600), (1280, 450))
   tab = open_on_phone("/?level=5", width: width, height: height)
   drawer = tab.bounding_box(css(".drawer"))
-  expect tab.bounding_box(css("#news")).y > drawer.y + drawer.height
+  expect tab.bounding_box(remark_line).y > drawer.y + drawer.height
 }

@@ -1,5 +1,5 @@
 import test_tabs { BrowserTab, css, open_blank_tab, open_tab, wait }
-import ../helpers { drag, move_count, open_level }
+import ../helpers { drag, move_count, open_level, star_total, stars_shown }
 import ../levels/chapters { levels }
 import ../rules/drawer { column, row }
 
@@ -14,8 +14,6 @@ fn win_in(tab: BrowserTab, count: Int) {
   drag(tab, row(0, 2))
 }
 
-fn stars_shown(tab: BrowserTab) -> Int { tab.count(css(".win .earned")) }
-
 test "a win is judged against the count to beat, and only the best is kept" {
   tab = open_level(1)
   win_in(tab, 3)
@@ -27,7 +25,7 @@ test "a win is judged against the count to beat, and only the best is kept" {
   win_in(tab, 2)
   expect tab.is_visible("Done in 2 moves, which beats 3. There’s a shorter way still.")
   expect stars_shown(tab) == 2 and tab.texts(css("#best")) == ["1"]
-  expect tab.texts(css("#star-total")) == ["★ 3/72"]
+  expect star_total(tab) == "★ 3/72"
 }
 
 test "a leak isn't recorded as a win" {
@@ -45,7 +43,7 @@ test "a win that's undone keeps its best, and what's played afterward can't spoi
   drag(tab, row(1, 1))
   expect tab.count(css(".leak")) == 1
   tab.reload()
-  expect tab.texts(css("#best")) == ["2"] and tab.texts(css("#star-total")) == ["★ 2/72"]
+  expect tab.texts(css("#best")) == ["2"] and star_total(tab) == "★ 2/72"
 }
 
 test "wins in two tabs are both kept" {
@@ -53,7 +51,7 @@ test "wins in two tabs are both kept" {
   win_in(first, 2)
   for move in levels[1].solution { drag(second, move) }
   first.reload()
-  expect first.texts(css("#best")) == ["2"] and first.texts(css("#star-total")) == ["★ 5/72"]
+  expect first.texts(css("#best")) == ["2"] and star_total(first) == "★ 5/72"
 }
 
 test "a win keeps the bests that another tab saved while this one was frozen" {
@@ -61,7 +59,7 @@ test "a win keeps the bests that another tab saved while this one was frozen" {
   tab.store(:local, "progress", `{"fewest_moves": {"level-1": 1, "level-2": 2}}`, is_heard: false)
   win_in(tab, 2)
   tab.reload()
-  expect tab.texts(css("#best")) == ["1"] and tab.texts(css("#star-total")) == ["★ 5/72"]
+  expect tab.texts(css("#best")) == ["1"] and star_total(tab) == "★ 5/72"
 }
 
 test "a win that storage had no room for is saved with the next" {
@@ -74,7 +72,7 @@ test "a win that storage had no room for is saved with the next" {
   wait(1s)
   for move in levels[1].solution { drag(tab, move) }
   tab.reload()
-  expect tab.texts(css("#star-total")) == ["★ 6/72"]
+  expect star_total(tab) == "★ 6/72"
 }
 
 test "a win stays on the screen, and a later visit opens the next level" {
@@ -100,7 +98,7 @@ test "the menu shows the stars of each level, and opens any of them" {
   tab = open_blank_tab()
   tab.store(:local, "progress", `{"fewest_moves": {"level-1": 1, "level-3": 3, "level-24": 7}}`)
   tab.visit("/")
-  expect tab.texts(css("#star-total")) == ["★ 6/72"]
+  expect star_total(tab) == "★ 6/72"
   tab.click("Drawers")
   expect [1, 2, 3, 24].map(n => tab.count(css("a[href$='level={n}'] .earned"))) == [3, 0, 2, 1]
   expect tab.texts(css("[aria-current] .label")) == ["2 Round the Back"]
