@@ -1,5 +1,5 @@
 import test_tabs { css, open_blank_tab, wait }
-import ./helpers { drag, drawn, first_plan, move_count, open_level, point }
+import ./helpers { drag, drawn, first_plan, move_count, open_level }
 import ./rules/drawer { column, row }
 
 with test_tabs
@@ -12,60 +12,6 @@ test "the first level is drawn with its rumors and its count" {
   expect tab.count(css("[data-utensil=bea] .wanted.rumor-party")) == 1
   expect tab.count(css("[data-utensil=pip] .banned.rumor-party")) == 1
   expect move_count(tab) == "0" and tab.texts(css("#to-beat")) == ["3"]
-}
-
-test "dragging slides a row or a column, and wraps it" {
-  tab = open_level(1)
-  drag(tab, row(2, 1))
-  drag(tab, column(1, 1))
-  expect drawn(tab) == "ada pip . / . . bea / . . ."
-  expect move_count(tab) == "2"
-}
-
-test "a held line shows who would nestle, and nobody talks until it's let go" {
-  tab = open_level(1)
-  point(tab, 0.0, 0.0)
-  tab.pointer_down()
-  point(tab, 0.1, 2.2)
-  wait(2s)
-  expect tab.attribute(css(".nest"), "data-pair") == "ada bea"
-  expect ["x", "y", "width", "height"].filter_map(name => tab.attribute(css(".nest"), name))
-    == ["228", "4", "104", "264"]
-
-  // Ada is partway off the right side, and so partway in at the left.
-  expect tab.count(css("[data-utensil=ada]")) == 2
-  expect tab.count(css("[data-utensil=ada][transform^='translate(-']")) == 1
-  expect tab.count(css("[data-utensil=bea] .known")) == 0
-  point(tab, 0.0, 0.3)
-  tab.pointer_up()
-  wait(1s)
-  expect drawn(tab) == first_plan and move_count(tab) == "0" and tab.count(css(".nest")) == 0
-}
-
-test "a drag keeps to its row when the hand wanders" {
-  tab = open_level(1)
-  point(tab, 0.0, 0.0)
-  tab.pointer_down()
-  point(tab, 0.0, 0.6)
-  point(tab, 2.0, 1.0)
-  tab.pointer_up()
-  wait(1s)
-  expect drawn(tab) == ". ada . / . . bea / pip . ."
-}
-
-test "dragging a row all the way round isn't a move" {
-  tab = open_level(1)
-  drag(tab, row(0, 3))
-  expect drawn(tab) == first_plan and move_count(tab) == "0" and tab.is_disabled("Undo")
-}
-
-test "a finger drags too" {
-  tab = open_level(1)
-  tab.finger_down(css("#board"), 50.0, 60.0)
-  tab.finger_move(css("#board"), 160.0, 60.0)
-  tab.finger_up()
-  wait(1s)
-  expect drawn(tab) == ". ada . / . . bea / pip . ."
 }
 
 test "Undo takes back what was heard, Redo says it again, and Restart can be undone" {
@@ -81,18 +27,6 @@ test "Undo takes back what was heard, Redo says it again, and Restart can be und
   }
 
   expect drawn(tab) == ". . ada / . . bea / pip . ."
-}
-
-test "a second finger is ignored, and an interrupted drag isn't a move" {
-  tab = open_level(1)
-  tab.finger_down(css("#board"), 50.0, 60.0)
-  tab.finger_move(css("#board"), 160.0, 60.0)
-  tab.finger_down(css("#board"), 280.0, 340.0, finger: 2)
-  tab.finger_up(finger: 2)
-  expect drawn(tab) != first_plan and move_count(tab) == "0"
-  tab.cancel_touch()
-  wait(1s)
-  expect drawn(tab) == first_plan and move_count(tab) == "0"
 }
 
 test "the page fits a small phone, with its fullest row of controls" {

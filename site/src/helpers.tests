@@ -77,6 +77,12 @@ pub fn press_all(tab: BrowserTab, keys: Str) {
   wait(2s)
 }
 
+pub fn hold(tab: BrowserTab, key: Str, repeats: Int) {
+  tab.key_down(key)
+  for _ in 0..repeats { tab.key_repeat(key) }
+  tab.key_up(key)
+}
+
 // The keys for that many moves of the cursor's column. Each goes back on the last, so none is a
 // nudge.
 pub fn down_and_up(count: Size) -> Text {

@@ -94,13 +94,19 @@ test "a first move that's as good as the solution's is followed up, in a five-mo
   expect hint_for(Game.replay(level, [row(0, -1)]), 1) is some(:slide(_, 4))
 }
 
-test "Undo has only to reach where the solution was left, and isn't needed for a way on" {
+test "Undo has only to reach where the solution was left" {
   game = Game.replay(levels[4], [row(2, 2), row(1, 1), row(1, -1)])
   expect lowest_count_nearby(game) is none
   expect hint_for(game, 2) == :go_back(2) and hint_for(game, 1) == :start_over
-  nudgeable = Game.replay(levels[4], [row(2, 2), column(3, 1), column(3, -1)])
-  expect hint_for(nudgeable, each(0, 2)) == :slide(column(3, -1), 4)
+}
+
+test "a way on needs no Undo" {
   expect hint_for(Game.replay(levels[0], [row(0, 1)]), 0) is some(:slide(_, 1))
+}
+
+test "a way on that begins with a nudge is given, even if Undo could reach the solution" {
+  game = Game.replay(levels[4], [row(2, 2), column(3, 1), column(3, -1)])
+  expect hint_for(game, each(0, 2)) == :slide(column(3, -1), 4)
 }
 
 test "at a dead end, Undo has only to take back the spoiling move" {

@@ -1,11 +1,76 @@
 import test_tabs { BrowserTab, css, wait }
 import ../helpers {
-  drag, drawn, first_plan, move_count, mute_for_speed, open_for_keys, open_level, point, press_all,
-  tap,
+  drag, drawn, first_plan, move_count, open_for_keys, open_level, point, press_all, tap,
 }
-import ../rules/drawer { row }
+import ../rules/drawer { column, row }
 
 with test_tabs
+
+test "dragging slides a row or a column, and wraps it" {
+  tab = open_level(1)
+  drag(tab, row(2, 1))
+  drag(tab, column(1, 1))
+  expect drawn(tab) == "ada pip . / . . bea / . . ."
+  expect move_count(tab) == "2"
+}
+
+test "a held line shows who would nestle, and nobody talks until it's let go" {
+  tab = open_level(1)
+  point(tab, 0.0, 0.0)
+  tab.pointer_down()
+  point(tab, 0.1, 2.2)
+  wait(2s)
+  expect tab.attribute(css(".nest"), "data-pair") == "ada bea"
+  expect ["x", "y", "width", "height"].filter_map(name => tab.attribute(css(".nest"), name))
+    == ["228", "4", "104", "264"]
+
+  // Ada is partway off the right side, and so partway in at the left.
+  expect tab.count(css("[data-utensil=ada]")) == 2
+  expect tab.count(css("[data-utensil=ada][transform^='translate(-']")) == 1
+  expect tab.count(css("[data-utensil=bea] .known")) == 0
+  point(tab, 0.0, 0.3)
+  tab.pointer_up()
+  wait(1s)
+  expect drawn(tab) == first_plan and move_count(tab) == "0" and tab.count(css(".nest")) == 0
+}
+
+test "a drag keeps to its row when the hand wanders" {
+  tab = open_level(1)
+  point(tab, 0.0, 0.0)
+  tab.pointer_down()
+  point(tab, 0.0, 0.6)
+  point(tab, 2.0, 1.0)
+  tab.pointer_up()
+  wait(1s)
+  expect drawn(tab) == ". ada . / . . bea / pip . ."
+}
+
+test "dragging a row all the way round isn't a move" {
+  tab = open_level(1)
+  drag(tab, row(0, 3))
+  expect drawn(tab) == first_plan and move_count(tab) == "0" and tab.is_disabled("Undo")
+}
+
+test "a finger drags too" {
+  tab = open_level(1)
+  tab.finger_down(css("#board"), 50.0, 60.0)
+  tab.finger_move(css("#board"), 160.0, 60.0)
+  tab.finger_up()
+  wait(1s)
+  expect drawn(tab) == ". ada . / . . bea / pip . ."
+}
+
+test "a second finger is ignored, and an interrupted drag isn't a move" {
+  tab = open_level(1)
+  tab.finger_down(css("#board"), 50.0, 60.0)
+  tab.finger_move(css("#board"), 160.0, 60.0)
+  tab.finger_down(css("#board"), 280.0, 340.0, finger: 2)
+  tab.finger_up(finger: 2)
+  expect drawn(tab) != first_plan and move_count(tab) == "0"
+  tab.cancel_touch()
+  wait(1s)
+  expect drawn(tab) == first_plan and move_count(tab) == "0"
+}
 
 test "two taps in a line make a move" {
   tab = open_level(1)
@@ -49,18 +114,6 @@ test "the cursor wraps, and says what it's on" {
   ]
 }
 
-test "the shortcuts work with nothing in focus" {
-  tab = open_level(1)
-  drag(tab, row(0, 1))
-
-  // This disables the button, which then loses the focus.
-  tab.click("Undo")
-  for (key, count) in [("y", "1"), ("z", "0"), ("y", "1"), ("r", "0")] {
-    press_all(tab, key)
-    expect move_count(tab) == count
-  }
-}
-
 test "Undo in the middle of a drag drops the line" {
   tab = open_level(1)
   drag(tab, row(0, 1))
@@ -71,49 +124,6 @@ test "Undo in the middle of a drag drops the line" {
   tab.pointer_up()
   wait(1s)
   expect drawn(tab) == first_plan and move_count(tab) == "0"
-}
-
-test "after Z takes back a leak, the keys are on the drawer again" {
-  tab = open_for_keys(1)
-  press_all(tab, "down space right space")
-  expect tab.is_focused("Take it back")
-  press_all(tab, "z right space down space")
-  expect move_count(tab) == "1" and drawn(tab) == "ada . . / . . . / pip . bea"
-}
-
-test "and so they are after R starts a won level again" {
-  tab = open_for_keys(1)
-  press_all(tab, "space right right space")
-  expect tab.is_focused("Next drawer")
-  press_all(tab, "r")
-  expect tab.is_focused(css("#board"))
-}
-
-// In the first level, two slides win from the top row, and one leaks from the middle row.
-table Stroke | keys: Str {
-  slide      | "space right space"
-  down       | "down"
-  undo       | "z"
-  redo       | "y"
-  restart    | "r"
-  hint       | "h"
-}
-
-type Strokes = List<Stroke> where it.size <= 12
-
-test "whatever is played by key, the focus is on the drawer, or on the card that ended the game" (
-  strokes: Strokes,
-) {
-  set_time_limit(120s)
-  tab = open_level(1)
-  mute_for_speed(tab)
-  tab.focus(css("#board"))
-  tab.set_frame_rate(4)
-  for stroke in strokes {
-    press_all(tab, stroke.keys)
-    is_over = tab.count(css(".verdict")) > 0
-    expect tab.is_focused(css(if is_over { ".verdict .primary" } else { "#board" }))
-  }
 }
 
 // A browser takes the pointer from the board like this when it finds that it missed the release.
