@@ -65,6 +65,15 @@ pub fn drag(tab: BrowserTab, move: Move) {
   wait(3s)
 }
 
+// Wins the first level, after some moves that slide an empty column to and fro.
+pub fn win_in(tab: BrowserTab, count: Int) {
+  for i in 1..count {
+    drag(tab, drawer.column(1, if i % 2 == 1 { 1 } else { -1 }))
+  }
+
+  drag(tab, drawer.row(0, 2))
+}
+
 pub fn tap(tab: BrowserTab, row: F64, column: F64) {
   point(tab, row, column)
   tab.pointer_down()

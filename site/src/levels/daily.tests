@@ -62,7 +62,7 @@ test "every drawer of 2027 stays as it was dealt" {
   expect fingerprint(days.map(day => level_for(day))) == months_of_2027[month - 1]
 }
 
-test "so do the drawers of far and odd days" {
+test "the drawers of far and odd days stay as they were dealt" {
   days = ["0001-01-01", "1969-12-31", "2026-12-31", "2028-02-29", "2100-03-01", "9999-12-31"]
   expect fingerprint(days.map(day => level_for(time.Date.parse(day) else panic("a date"))))
     == "505e624837e9"

@@ -48,7 +48,7 @@ test "no numbered drawer is at a dead end at its start, or along its solution" {
   expect_no_dead_end_on_solution(levels[each(0..levels.size)])
 }
 
-test "nor is any junk drawer of a month, or the spare" {
+test "no junk drawer of a month is at a dead end along its solution, and nor is the spare" {
   set_time_limit(120s)
   first = time.Date.of(2027, 1, 1) else panic("that's a date")
   for day in first.through(first.with_day(31)) {

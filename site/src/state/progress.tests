@@ -1,6 +1,6 @@
 import random
 import test_tabs { BrowserTab, css, open_blank_tab, wait }
-import ../helpers { drag, mute_for_speed, star_total }
+import ../helpers { drag, move_count, mute_for_speed, open_level, star_total, win_in }
 import ../rules/drawer { row }
 
 fn open_with_progress(address: Str, text: Str) -> BrowserTab {
@@ -71,7 +71,7 @@ test "whatever is saved, the bests that are read are just the sound ones" (seed:
   expect read_progress(text) == Progress { fewest_moves: expected }
 }
 
-test "and the page shows just those, before and after a win" with test_tabs {
+test "the page shows just the sound bests, before and after a win" with test_tabs {
   set_time_limit(120s)
   (text, expected) = random_progress(each(0..8))
   tab = open_with_progress("/", text)
@@ -117,4 +117,52 @@ test "text that can't be read at all counts as no bests, and is set aside at the
   expect star_total(tab) == "★ 0/72"
   win_first_level(tab)
   expect star_total(tab) == "★ 3/72" and tab.stored(:local, "progress.unread") == text
+}
+
+test "a leak isn't recorded as a win" with test_tabs {
+  tab = open_level(1)
+  drag(tab, row(1, 1))
+  expect tab.count(css(".leak")) == 1 and tab.count(css(".win, #best")) == 0
+}
+
+test "a win that's undone keeps its best, and what's played afterward can't spoil it"
+    with test_tabs {
+  tab = open_level(1)
+  win_in(tab, 2)
+  tab.click("Undo")
+  expect move_count(tab) == "1" and tab.texts(css("#best")) == ["2"]
+  tab.click("Restart")
+  drag(tab, row(1, 1))
+  expect tab.count(css(".leak")) == 1
+  tab.reload()
+  expect tab.texts(css("#best")) == ["2"] and star_total(tab) == "★ 2/72"
+}
+
+test "wins in two tabs are both kept" with test_tabs {
+  (first, second) = (open_level(1), open_level(2))
+  win_in(first, 2)
+  for move in levels[1].solution { drag(second, move) }
+  first.reload()
+  expect first.texts(css("#best")) == ["2"] and star_total(first) == "★ 5/72"
+}
+
+test "a win keeps the bests that another tab saved while this one was frozen" with test_tabs {
+  tab = open_level(1)
+  tab.store(:local, "progress", `{"fewest_moves": {"level-1": 1, "level-2": 2}}`, is_heard: false)
+  win_in(tab, 2)
+  tab.reload()
+  expect tab.texts(css("#best")) == ["1"] and star_total(tab) == "★ 5/72"
+}
+
+test "a win that storage had no room for is saved with the next" with test_tabs {
+  tab = open_level(1)
+  tab.set_storage_full(true)
+  win_in(tab, 1)
+  expect tab.has_text(css("body"), "couldn't be saved")
+  tab.set_storage_full(false)
+  tab.click("Next drawer")
+  wait(1s)
+  for move in levels[1].solution { drag(tab, move) }
+  tab.reload()
+  expect star_total(tab) == "★ 6/72"
 }

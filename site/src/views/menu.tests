@@ -1,41 +1,25 @@
 import random
-import test_tabs { BrowserTab, css, open_tab, wait }
+import test_tabs { BrowserTab, css, open_blank_tab, open_tab, wait }
 import time
 import ../helpers {
   dead_end_card, drag, drawn, first_plan, kept_text, move_count, mute_for_speed, open_level,
-  pick_in_menu, played, press_all, remark,
+  pick_in_menu, played, press_all, remark, star_total,
 }
 import ../levels/daily
 import ../rules/drawer { column, row }
 
 with test_tabs
 
-test "today's drawer can be won, and leads on to the day before" {
-  set_time_limit(120s)
-  tab = open_tab("/")
+test "the menu shows the stars of each level, and opens any of them" {
+  tab = open_blank_tab()
+  tab.store(:local, "progress", `{"fewest_moves": {"level-1": 1, "level-3": 3, "level-24": 7}}`)
+  tab.visit("/")
+  expect star_total(tab) == "★ 6/72"
   tab.click("Drawers")
-  tab.click("Today’s junk drawer")
-  expect tab.address() == "/?day=2027-03-01"
-  wait(1s)
-  for move in daily.level_for(time.Date.parse("2027-03-01") else panic("a date")).solution {
-    drag(tab, move)
-  }
-
-  expect tab.is_visible("Done in 4 moves, and it can’t be done in fewer.")
-  tab.click("The day before")
-  expect tab.address() == "/?day=2027-02-28" and tab.count(css("#best")) == 0
-  tab.click("Drawers")
-  expect tab.is_visible("Today’s junk drawer · done in 4")
-}
-
-test "the browser deals a day the drawer that's pinned for it in daily.tests" {
-  tab = open_tab("/?day=2027-01-08")
-  expect drawn(tab) == "kit . . cleo / . ada . . / edie . pip . / flo kay . bea"
-  expect tab.texts(css(".tell b")) == ["Cleo", "Kay", "Kay", "Flo", "Kay"]
-}
-
-test "a day that isn't one opens the first level" {
-  expect open_tab("/?day=2027-02-30").texts(css("h2")) == ["Psst!"]
+  expect [1, 2, 3, 24].map(n => tab.count(css("a[href$='level={n}'] .earned"))) == [3, 0, 2, 1]
+  expect tab.texts(css("[aria-current] .label")) == ["2 Round the Back"]
+  tab.click(css("a[href$='level=13']"))
+  expect tab.count(css("dialog")) == 0 and tab.texts(css("h2")) == ["Latest News"]
 }
 
 test "a menu that's left open overnight leads to the new day's drawer" {

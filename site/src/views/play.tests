@@ -78,3 +78,15 @@ test "on an upright phone or a larger screen, the line is under the drawer" {
   drawer = tab.bounding_box(css(".drawer"))
   expect tab.bounding_box(remark_line).y > drawer.y + drawer.height
 }
+
+test "the page fits a small phone, with its fullest row of controls" {
+  tab = open_blank_tab()
+  tab.store(:local, "progress", `{"fewest_moves": {"level-24": 12}}`)
+  tab.resize(320, 640)
+  tab.visit("/?level=24")
+  wait(1s)
+  drag(tab, row(1, -1))
+  expect tab.count(css(".leak")) == 1 and not tab.overflows_horizontally(css("html"))
+  tab.click(each("Drawers", "How to play"))
+  expect not tab.overflows_horizontally(css("dialog"))
+}
