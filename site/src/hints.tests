@@ -126,3 +126,11 @@ test "a hint stays for as long as the game is unchanged" {
   for target in ["Turn sound off", "Drawers", css("dialog a[aria-current]")] { tab.click(target) }
   expect remark(tab) == no_quick_way and ask_for_hint(tab) == no_quick_way
 }
+
+test "with no move made, Z and Y leave a hint be, and R puts it away" {
+  tab = open_level(1)
+  press_all(tab, "h z y")
+  expect remark(tab) == "Slide row 1 right by 2, and you’re done."
+  press_all(tab, "r")
+  expect remark(tab) == "Drag any row or column, as far as you like."
+}

@@ -163,6 +163,19 @@ test "a slide that only the talk keeps from being joined says so, until the game
   expect move_count(tab) == "2" and remark(tab) == "Nobody heard anything new."
 }
 
+test "a nudge's words take the place of why the slide before it was a new move" {
+  tab = played(5, [row(2, -1), row(2, -1)])
+  expect move_count(tab) == "2" and remark(tab) == "Nobody heard anything new. {why_not_joined}"
+  drag(tab, row(2, -1))
+  expect move_count(tab) == "2" and remark(tab) == "Nobody heard anything new. Still move 2."
+}
+
+test "why a slide was a new move isn't said again after a reload" {
+  tab = played(8, [column(3, 2), column(3, -1)])
+  tab.reload()
+  expect move_count(tab) == "2" and remark(tab) == "Nobody heard anything new."
+}
+
 test "why a slide is a new move comes after its news, and before a dead end" {
   set_time_limit(120s)
   tab = played(13, [row(2, 2), row(2, -1)])

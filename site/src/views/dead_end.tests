@@ -1,7 +1,7 @@
 import test_tabs { BrowserTab, css, wait }
 import ../helpers {
-  click, dead_end_card, down_and_up, drag, drawn, move_count, mute_for_speed, open_for_keys,
-  open_level, played, point, remark,
+  click, dead_end_card, down_and_up, drag, drawn, is_in_sight, move_count, mute_for_speed,
+  open_for_keys, open_level, played, point, remark,
 }
 import ../rules/cutlery { Rumor }
 import ../rules/drawer { Move, column, row }
@@ -105,6 +105,16 @@ test "taking hold of the drawer returns to the present, before any move is made"
   expect drawn(tab) == present and move_count(tab) == "2"
 }
 
+test "a hint is said in place of a picked moment, and the nudge's words outlast both" {
+  set_time_limit(120s)
+  tab = played(5, [row(1, 2), row(1, -1)])
+  for button in ["Since move 1", "Hint"] { tab.click(button) }
+  expect remark(tab) == "This game can’t be won. Undo 1 move and ask again."
+  tab.click("Since move 1")
+  expect remark(tab)
+    == "Cleo and Bea heard about the party. Cleo and Ada heard about the cake. Still move 1. It’s a dead end since move 1."
+}
+
 test "a goal that a fork may yet meet isn't marked" {
   tab = played(20, [row(1, 1)])
   expect dead_end_card(tab).is_empty() and marked(tab).is_empty()
@@ -179,4 +189,15 @@ test "on any screen, the card takes no focus, scrolls nothing and fits" {
   wait(3s)
   expect dead_end_card(tab).size == 2 and tab.is_focused(css("#board"))
   expect tab.bounding_box(css("h2")) == before and not tab.overflows_horizontally(css("html"))
+}
+
+test "on a phone, picking the spoiling move brings the drawer back into sight" {
+  tab = open_level(5)
+  tab.resize(360, 640)
+  drag(tab, row(1, 1))
+  tab.scroll_by(css("html"), 0.0, 400.0)
+  wait(1s)
+  expect tab.bounding_box(css("#board")).y < -1.0
+  click(tab, "Since move 1")
+  expect is_in_sight(tab.bounding_box(css("#board")), 360, 640)
 }

@@ -34,6 +34,14 @@ test "picking a link shows the drawer as it was then, and picking it again comes
   expect tab.count(css(".piece .leaked")) == 2
 }
 
+test "a nudge's words come back once a picked link is put away" {
+  tab = played(1, [row(1, -1), row(1, -1)])
+  tab.click("On move 1, Bea nestled with Ada.")
+  expect remark(tab) == "On move 1, Bea nestled with Ada."
+  tab.click("On move 1, Bea nestled with Ada.")
+  expect remark(tab) == "Bea and Pip heard about the party. Still move 1."
+}
+
 test "nothing slides after a leak until it's taken back" {
   tab = leak_two_secrets()
   drag(tab, row(1, 1))

@@ -101,6 +101,13 @@ test "picking the very game that's on the screen leaves even its hint and its wo
   expect remark(tab) == said
 }
 
+test "picking the very game that's on the screen leaves the moment that it shows" {
+  tab = played(1, [row(1, 1)])
+  tab.click("Ada knew from the start.")
+  pick_in_menu(tab, 1)
+  expect move_count(tab) == "1" and remark(tab) == "Ada knew from the start."
+}
+
 test "a game that's picked takes the place of a win, and of all that was said about it" {
   set_time_limit(120s)
   (first, second) = (open_level(1), open_level(1))
@@ -129,14 +136,31 @@ test "a won drawer that's picked again starts afresh, and keeps its best" {
   expect tab.is_disabled("Undo")
 }
 
+fn ctrl_click(tab: BrowserTab, target: Str) {
+  tab.key_down("ctrl")
+  tab.click(target)
+  tab.key_up("ctrl")
+}
+
 test "a link that's opened in a new tab leaves this tab's game alone" {
   tab = open_level(1)
   drag(tab, row(0, 2))
   tab.click("Drawers")
-  tab.key_down("ctrl")
-  tab.click(css("dialog a[aria-current]"))
-  tab.key_up("ctrl")
+  ctrl_click(tab, css("dialog a[aria-current]"))
   expect move_count(tab) == "1" and tab.count(css(".win")) == 1
+}
+
+test "today's won drawer stays after a Ctrl-click, and starts afresh when it's picked" {
+  set_time_limit(120s)
+  tab = open_tab("/?day=2027-03-01")
+  for move in [row(0, 1), column(2, -1), column(0, 2), row(2, -1)] { drag(tab, move) }
+  tab.click("Drawers")
+  ctrl_click(tab, css(".daily a"))
+  expect move_count(tab) == "4" and tab.count(css(".win")) == 1
+  tab.click("Drawers")
+  tab.click(css(".daily a"))
+  expect move_count(tab) == "0" and tab.texts(css("#best")) == ["4"]
+  expect drawn(tab) == "knox bea . ada / kit . flo . / . . pip . / . dot . edie"
 }
 
 test "a game that couldn't be kept stays when its drawer is picked" {
