@@ -10,7 +10,7 @@ fn after_hints(game: Game, promised: Int) -> Game {
     hint = hint_for(sitting.game, sitting.undos_left)
     some(:slide(move, moves_left)) = hint else panic("the hints ran out")
     expect moves_left == left
-    sitting.play(move)
+    _ = sitting.play(move)
   }
 
   sitting.game
@@ -52,7 +52,7 @@ fn lowest_count_nearby(game: Game) -> Int? {
     for index in 0..5 {
       for slide in [row(index, distance), column(index, distance)] {
         var sitting = Sitting.resume(game.level, game.moves)
-        sitting.play(slide)
+        _ = sitting.play(slide)
         count = sitting.game.moves.size
         if sitting.game.moves == game.moves { continue }
         way = shortest_win(sitting.game, game.moves.size + 3 - count) else continue

@@ -4,7 +4,7 @@ import extra/undo
 import ./drawer { Move }
 import ./game { Game, same_moves_same_game }
 import ./level { Level }
-import ./nudge { nudged }
+import ./nudge { goes_on_with_latest, joined_move, nudged }
 
 pub type Sitting {
   pub readonly game: Game,
@@ -13,6 +13,15 @@ pub type Sitting {
   pub readonly undos_left: Int = 0,
 }
   claim @history.max_steps >= 1
+
+// How a slide was taken. One that's parted by the talk is a new move that would have been a nudge,
+// if joining it hadn't changed what was said.
+pub type Taken = new_move | nudge | parted_by_talk
+
+pub data Slide { move: Move, taken: Taken, game_before: Game }
+
+// What a step did to the game, for the page to show.
+pub type Change = slid(Slide) | slid_back(Move) | jumped
 
 pub fn Sitting.new(level: Level) -> Sitting {
   claim identical(result.game, Game(level)) and not result.can_undo() and not result.can_redo()
@@ -90,7 +99,8 @@ fn Sitting.record_step(edit self, take before: List<Move>) {
   @undos_left = min(@undos_left + 1, @history.max_steps)
 }
 
-pub fn Sitting.play(edit self, slide: Move) {
+// It's none if the rules refuse the slide.
+pub fn Sitting.play(edit self, slide: Move) -> Slide? {
   claim identical(@game.level, old @game.level)
   claim if old @game.allows(slide) { not @can_redo() } else { identical(self, old self) }
   claim if nudged(old @game, slide) is some(joined) {
@@ -103,55 +113,82 @@ pub fn Sitting.play(edit self, slide: Move) {
   claim if old @game.allows(slide) { @game.drawer() == old @game.drawer().after(slide) }
   claim every whisper in old @game.log { @game.log.has(whisper) }
 
-  if not @game.allows(slide) { return }
+  // It says truly how the slide was taken.
+  claim (result is not none) == old @game.allows(slide)
+  claim if result is some(made) {
+    made.move == slide
+      and identical(made.game_before, old @game)
+      and (made.taken == :nudge) == (nudged(old @game, slide) is not none)
+      and (made.taken == :new_move) == not goes_on_with_latest(old @game, slide)
+  }
+
+  if not @game.allows(slide) { return none }
   if nudged(@game, slide) is some(joined) {
     // The joined move's step takes the place of the latest move's, which leaves nothing to redo.
     var moves = copy @game.moves
     if @history.undo(edit moves) { @undos_left -= 1 }
     @record_step(@game.moves[..@game.moves.size - 1])
-    @game = joined
+    return Slide { move: slide, taken: :nudge, game_before: replace(edit @game, joined) }
+  }
+
+  taken: Taken = if joined_move(@game, slide) is none { :new_move } else { :parted_by_talk }
+  made = Slide { move: slide, taken, game_before: copy @game }
+  @record_step(@game.moves)
+  @game.play(slide)
+  made
+}
+
+// For Undo, Redo and Restart alike, a game that's one move on or back is a slide away, and any
+// other is a jump. So undoing the Restart of a one-move game makes that move again.
+fn Sitting.change_to(edit self, take game: Game) -> Change {
+  before = replace(edit @game, game)
+  (count, count_before) = (@game.moves.size, before.moves.size)
+  if count == count_before + 1 {
+    :slid(Slide { move: @game.moves[count_before], taken: :new_move, game_before: before })
+  } else if count == count_before - 1 {
+    :slid_back(before.moves[count])
   } else {
-    @record_step(@game.moves)
-    @game.play(slide)
+    :jumped
   }
 }
 
-// Starting over is a step like any other, so Undo takes it back.
-pub fn Sitting.start_over(edit self) {
+// Starting over is a step like any other, so Undo takes it back. It's none if there are no moves.
+pub fn Sitting.start_over(edit self) -> Change? {
   claim identical(@game.level, old @game.level) and @game.moves.is_empty()
   claim if old @game.moves.is_empty() { identical(self, old self) }
+  claim (result is none) == old @game.moves.is_empty()
 
-  if @game.moves.is_empty() { return }
+  if @game.moves.is_empty() { return none }
   @record_step(@game.moves)
-  @game = Game(@game.level)
+  @change_to(Game(@game.level))
 }
 
-// It's the same as that many Undos, but replays the game only once. Returns false if there's
+// It's the same as that many Undos, but replays the game only once. It's none if there's
 // nothing to undo.
-pub fn Sitting.step_back(edit self, count: Int = 1) -> Bool {
+pub fn Sitting.step_back(edit self, count: Int = 1) -> Change? {
   require count >= 1
   claim identical(@game.level, old @game.level)
-  claim result == old @can_undo() and (result or identical(@game, old @game))
+  claim (result is not none) == old @can_undo()
+  claim if result is none { identical(@game, old @game) }
 
   var moves = copy @game.moves
-  if not @history.undo(edit moves) { return false }
+  if not @history.undo(edit moves) { return none }
   var undone = 1
   while undone < count and @history.undo(edit moves) { undone += 1 }
   @undos_left -= undone
-  @game = Game.replay(@game.level, moves)
-  true
+  @change_to(Game.replay(@game.level, moves))
 }
 
-// Returns false if there's nothing to redo.
-pub fn Sitting.step_forward(edit self) -> Bool {
+// It's none if there's nothing to redo.
+pub fn Sitting.step_forward(edit self) -> Change? {
   claim identical(@game.level, old @game.level)
-  claim result == old @can_redo() and (result or identical(@game, old @game))
+  claim (result is not none) == old @can_redo()
+  claim if result is none { identical(@game, old @game) }
 
   var moves = copy @game.moves
-  if not @history.redo(edit moves) { return false }
+  if not @history.redo(edit moves) { return none }
   @undos_left += 1
-  @game = Game.replay(@game.level, moves)
-  true
+  @change_to(Game.replay(@game.level, moves))
 }
 
 // The rules below are about several calls, so each makes them on a copy. The page calls none of
@@ -162,8 +199,8 @@ pub fn undo_takes_back_a_move(before: Sitting, move: Move) -> ProofOnly<Bool> {
   claim result
 
   var sitting = copy before
-  sitting.play(move)
-  did_undo = sitting.step_back()
+  _ = sitting.play(move)
+  did_undo = sitting.step_back() is not none
   proof same_moves_same_game(sitting.game, before.game)
   proof_only(did_undo and identical(sitting.game, before.game))
 }
@@ -173,8 +210,8 @@ pub fn undo_takes_back_a_joined_move_whole(before: Sitting, slide: Move) -> Proo
   claim result
 
   var sitting = copy before
-  sitting.play(slide)
-  did_undo = sitting.step_back()
+  _ = sitting.play(slide)
+  did_undo = sitting.step_back() is not none
   earlier = before.game.before_latest_move()
   proof same_moves_same_game(sitting.game, earlier)
   proof_only(did_undo and identical(sitting.game, earlier))
@@ -185,8 +222,8 @@ pub fn undo_takes_back_a_restart(before: Sitting) -> ProofOnly<Bool> {
   claim result
 
   var sitting = copy before
-  sitting.start_over()
-  did_undo = sitting.step_back()
+  _ = sitting.start_over()
+  did_undo = sitting.step_back() is not none
   proof same_moves_same_game(sitting.game, before.game)
   proof_only(did_undo and identical(sitting.game, before.game))
 }
@@ -197,7 +234,7 @@ pub fn redo_takes_back_an_undo(before: Sitting) -> ProofOnly<Bool> {
 
   var sitting = copy before
   _ = sitting.step_back()
-  did_redo = sitting.step_forward()
+  did_redo = sitting.step_forward() is not none
   proof same_moves_same_game(sitting.game, before.game)
   proof_only(did_redo and identical(sitting.game, before.game))
 }

@@ -41,10 +41,10 @@ test "any mix of slides, Undo, Redo and Restart leaves the game that a list of w
   for step in steps {
     var next = copy games[at]
     if slide_of(step) is some(move) {
-      sitting.play(move)
+      _ = sitting.play(move)
       next.play(move)
     } else if step == :restart {
-      sitting.start_over()
+      _ = sitting.start_over()
       next = Game(level)
     }
 
@@ -54,13 +54,13 @@ test "any mix of slides, Undo, Redo and Restart leaves the game that a list of w
       games = games[..at + 1] + [next]
       at += 1
     } else if step == :undo {
-      expect sitting.step_back() == (at > 0)
+      expect (sitting.step_back() is not none) == (at > 0)
       at = max(at - 1, 0)
     } else if step == :undo_three {
-      expect sitting.step_back(count: 3) == (at > 0)
+      expect (sitting.step_back(count: 3) is not none) == (at > 0)
       at = max(at - 3, 0)
     } else if step == :redo {
-      expect sitting.step_forward() == (at < games.size - 1)
+      expect (sitting.step_forward() is not none) == (at < games.size - 1)
       at = min(at + 1, games.size - 1)
     } else if step == :reopen {
       sitting = Sitting.resume(level, next.moves)
@@ -73,21 +73,38 @@ test "any mix of slides, Undo, Redo and Restart leaves the game that a list of w
   }
 }
 
+test "each step says whether it slid a line, slid one back or jumped" {
+  level = level_of(["ada . . .", ". . . ."], "ada party", "bea party", "")
+  var sitting = Sitting(level)
+  first = Slide { move: row(0, 1), taken: :new_move, game_before: Game(level) }
+  expect sitting.start_over() is none and sitting.play(row(0, 4)) is none
+  expect sitting.play(row(0, 1)) == first
+  expect sitting.step_back() == :slid_back(row(0, 1)) and sitting.step_forward() == :slid(first)
+  expect sitting.start_over() == :slid_back(row(0, 1)) and sitting.step_back() == :slid(first)
+  expect sitting.play(row(0, 1))?.taken == Taken.nudge
+  expect sitting.play(row(1, 1))?.taken == Taken.new_move
+  expect sitting.start_over() == Change.jumped and sitting.step_back() == Change.jumped
+}
+
 test "Undo goes back 1,000 steps, and Redo comes all the way forward again" {
   set_time_limit(120s)
   var sitting = Sitting(level_of(["ada . . .", ". . . ."], "ada party", "bea party", ""))
 
   // Every tenth step is a Restart, which keeps the games short to replay.
   for step in 1..=1005 {
-    if step % 10 == 0 { sitting.start_over() } else { sitting.play(row(step % 2, step % 3 + 1)) }
+    if step % 10 == 0 {
+      _ = sitting.start_over()
+    } else {
+      _ = sitting.play(row(step % 2, step % 3 + 1))
+    }
   }
 
   latest = copy sitting.game
   expect sitting.undos_left == 1000
-  for _ in 0..1000 { expect sitting.step_back() }
+  for _ in 0..1000 { expect sitting.step_back() is not none }
   expect not sitting.can_undo() and sitting.undos_left == 0
   expect sitting.game.moves == [row(1, 2), row(0, 3), row(1, 1), row(0, 2), row(1, 3)]
-  for _ in 0..1000 { expect sitting.step_forward() }
+  for _ in 0..1000 { expect sitting.step_forward() is not none }
   expect not sitting.can_redo() and sitting.game == latest and sitting.undos_left == 1000
 }
 
@@ -96,7 +113,7 @@ test "a long game comes back whole, and Undo takes back its last 1,000 moves" {
   moves = List.filled_by(count, i => row(0, i % 3 + 1))
   var sitting = Sitting.resume(level_of(["ada . . ."], "ada party", "bea party", ""), moves)
   expect sitting.game.moves == moves and sitting.undos_left == min(count, 1000)
-  expect sitting.step_back() and sitting.game.moves == moves[..count - 1]
+  expect sitting.step_back() is not none and sitting.game.moves == moves[..count - 1]
 }
 
 test "a nudge uses up no Undo, and can be undone even if its move was too far back for that" {
@@ -104,10 +121,10 @@ test "a nudge uses up no Undo, and can be undone even if its move was too far ba
   var sitting = Sitting.resume(level_of(["ada . . ."], "ada party", "bea party", ""), moves)
   (undone, undos_left) = each((1, 999), (1000, 1))
   _ = sitting.step_back(count: undone)
-  sitting.play(row(0, 1))
+  _ = sitting.play(row(0, 1))
   expect sitting.game.moves == moves[..1000 - undone] + [row(0, 2)]
   expect sitting.undos_left == undos_left and not sitting.can_redo()
-  expect sitting.step_back() and sitting.game.moves == moves[..1000 - undone]
+  expect sitting.step_back() is not none and sitting.game.moves == moves[..1000 - undone]
 }
 
 test "many steps back at once leave the very sitting that as many Undos do" {

@@ -1,12 +1,11 @@
 // One sitting at a level, and how its changes are shown.
-import ../rules/dead_end { dead_end_after, dead_end_of }
+import ../rules/dead_end { dead_end_of }
 import ../rules/drawer { Move }
 import ../rules/game { Game }
 import ../rules/hint { Hint, hint_for }
 import ../rules/level { Level }
-import ../rules/nudge { joined_move }
-import ../rules/sitting { Sitting }
-import ../rules/whispers { Whisper, as_of }
+import ../rules/sitting { Change, Sitting, Slide }
+import ../rules/whispers { Whisper }
 import ../views/scene { Scene }
 import ./playback { playback }
 import ./gliding { slip }
@@ -27,15 +26,12 @@ pub helper session(level: Level, kept_moves: [Move], motion: slip, on.change: Ga
   pub live game = @sitting.game
   live moves = @game.moves
 
-  // The game as the latest slide found it, if that was a nudge and nothing has changed since.
-  var before_nudge: Game? = none
-  pub live is_nudged = @before_nudge is not none
+  // It's none if the game has changed in some other way since.
+  var latest_slide: Slide? = none
+  pub live taken = @latest_slide?.taken
+  live before_slide = @latest_slide?.game_before else @game
 
-  // Whether only the talk kept the latest slide from being a nudge, and nothing has changed since.
-  pub var is_parted_by_talk = false
-
-  live said_before = @before_nudge?.log else as_of(@game.log, @moves.size - 1)
-  live talk = playback(@game, @said_before)
+  live talk = playback(@game, @before_slide.log)
 
   // Its move is shown in place of the latest.
   pub var recalled: Memory? = none
@@ -45,12 +41,8 @@ pub helper session(level: Level, kept_moves: [Move], motion: slip, on.change: Ga
   // What comes of a slide is held back until its talk has been shown.
   pub live dead_end = if @game.outcome() != :playing {
     none
-  } else if @talk.is_over {
-    dead_end_of(@game)
-  } else if @before_nudge is some(before) {
-    dead_end_of(before)
   } else {
-    dead_end_after(@game, @moves.size - 1)
+    dead_end_of(if @talk.is_over { @game } else { @before_slide })
   }
 
   pub live way_back = @dead_end?.way_back(@moves.size, @sitting.undos_left)
@@ -58,7 +50,7 @@ pub helper session(level: Level, kept_moves: [Move], motion: slip, on.change: Ga
   pub live scene = if @talk.is_over {
     Scene.at_rest(@game, @recalled?.move_number() else @moves.size)
   } else {
-    Scene.talking(@game, @said_before, @talk.heard, @talk.in_flight)
+    Scene.talking(@game, @before_slide.log, @talk.heard, @talk.in_flight)
   }
 
   pub live can_undo = @sitting.can_undo()
@@ -66,34 +58,22 @@ pub helper session(level: Level, kept_moves: [Move], motion: slip, on.change: Ga
 
   pub fn play(move: Move) {
     if @game.drawer().is_full_turn(move) { return motion.absorb(move) }
-    if not @game.allows(move) { return motion.let_go() }
-    before = copy @game
-    @sitting.play(move)
-    after_step(before.moves)
-    if @moves.size == before.moves.size {
-      @before_nudge = before
-      show_slide(move)
-    } else {
-      @is_parted_by_talk = joined_move(before, move) is not none
-    }
-
+    slide = @sitting.play(move) else return motion.let_go()
+    follow(:slid(slide))
     if @game.outcome() == :won { on.win(@game) }
   }
 
   pub fn step_back(count: Int = 1) {
-    before = copy @moves
-    if @sitting.step_back(count: count) { after_step(before) }
+    if @sitting.step_back(count: count) is some(change) { follow(change) }
   }
 
   pub fn step_forward() {
-    before = copy @moves
-    if @sitting.step_forward() { after_step(before) }
+    if @sitting.step_forward() is some(change) { follow(change) }
   }
 
+  // With no moves to take back, it only puts away the hint.
   pub fn start_over() {
-    before = copy @moves
-    @sitting.start_over()
-    after_step(before)
+    if @sitting.start_over() is some(change) { follow(change) } else { @hint = none }
   }
 
   // Like any opening, this shows the game at rest, and changes nothing that's kept.
@@ -117,30 +97,26 @@ pub helper session(level: Level, kept_moves: [Move], motion: slip, on.change: Ga
     if @hint is none { @hint = hint_for(@game, @sitting.undos_left) }
   }
 
-  fn after_step(before: [Move]) {
-    if @moves != before { on.change(@game) }
-    show_change(before)
+  // Reports the game, which has just changed, and shows how.
+  fn follow(take change: Change) {
+    on.change(@game)
+    come_to_rest()
+    match take change {
+      :slid(slide) => {
+        motion.absorb(slide.move)
+        @latest_slide = slide
+        @talk.start()
+      }
+
+      :slid_back(move) => motion.absorb(move, is_undone: true)
+      :jumped => {}
+    }
   }
 
   fn come_to_rest() {
     @recalled = none
     @hint = none
-    @before_nudge = none
-    @is_parted_by_talk = false
+    @latest_slide = none
     @talk.skip_to_end()
-  }
-
-  fn show_change(before: [Move]) {
-    come_to_rest()
-    if @moves.size == before.size + 1 {
-      show_slide(@moves[before.size])
-    } else if before.size == @moves.size + 1 {
-      motion.absorb(before[@moves.size], is_undone: true)
-    }
-  }
-
-  fn show_slide(slide: Move) {
-    motion.absorb(slide)
-    @talk.start()
   }
 }

@@ -35,9 +35,9 @@ pub view Play(level: Level, id: Str, number: Int?, caption: Str, onward: Onward)
     if kept_games.take_pick() is some(pick) { @play.reopen(pick.moves) }
   }
 
-  live latest = if @play.is_nudged {
+  live latest = if @play.taken == :nudge {
     "{news(@play.game)} Still move {@play.game.moves.size}."
-  } else if @play.is_parted_by_talk {
+  } else if @play.taken == :parted_by_talk {
     "{news(@play.game)} That’s a new move, since the stop on the way changed the talk."
   } else {
     news(@play.game)
