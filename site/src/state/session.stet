@@ -1,10 +1,10 @@
 // One sitting at a level, and how its changes are shown.
-import ../rules/dead_end { dead_end_of }
+import ../rules/dead_end { DeadEnd, dead_end_of }
 import ../rules/drawer { Move }
 import ../rules/game { Game }
 import ../rules/hint { Hint, hint_for }
 import ../rules/level { Level }
-import ../rules/sitting { Change, Sitting, Slide }
+import ../rules/sitting { Change, Sitting, Slide, Taken }
 import ../rules/whispers { Whisper }
 import ../views/scene { Scene }
 import ./playback { playback }
@@ -20,6 +20,17 @@ fn Memory.move_number(self) -> Int {
   }
 }
 
+// All that the page needs of a slide. To hold the game before it would slow down a long game.
+data LatestSlide { taken: Taken, said_before: List<Whisper>, dead_end_before: DeadEnd? }
+
+fn LatestSlide.new(slide: Slide) -> LatestSlide {
+  LatestSlide {
+    taken: slide.taken,
+    said_before: slide.game_before.log,
+    dead_end_before: dead_end_of(slide.game_before),
+  }
+}
+
 pub helper session(level: Level, kept_moves: [Move], motion: slip, on.change: Game, on.win: Game) {
   var sitting = Sitting.resume(level, kept_moves)
 
@@ -27,11 +38,10 @@ pub helper session(level: Level, kept_moves: [Move], motion: slip, on.change: Ga
   live moves = @game.moves
 
   // It's none if the game has changed in some other way since.
-  var latest_slide: Slide? = none
+  var latest_slide: LatestSlide? = none
   pub live taken = @latest_slide?.taken
-  live before_slide = @latest_slide?.game_before else @game
-
-  live talk = playback(@game, @before_slide.log)
+  live said_before = @latest_slide?.said_before else @game.log
+  live talk = playback(@game, @said_before)
 
   // Its move is shown in place of the latest.
   pub var recalled: Memory? = none
@@ -41,8 +51,10 @@ pub helper session(level: Level, kept_moves: [Move], motion: slip, on.change: Ga
   // What comes of a slide is held back until its talk has been shown.
   pub live dead_end = if @game.outcome() != :playing {
     none
+  } else if @talk.is_over {
+    dead_end_of(@game)
   } else {
-    dead_end_of(if @talk.is_over { @game } else { @before_slide })
+    @latest_slide?.dead_end_before
   }
 
   pub live way_back = @dead_end?.way_back(@moves.size, @sitting.undos_left)
@@ -50,7 +62,7 @@ pub helper session(level: Level, kept_moves: [Move], motion: slip, on.change: Ga
   pub live scene = if @talk.is_over {
     Scene.at_rest(@game, @recalled?.move_number() else @moves.size)
   } else {
-    Scene.talking(@game, @before_slide.log, @talk.heard, @talk.in_flight)
+    Scene.talking(@game, @said_before, @talk.heard, @talk.in_flight)
   }
 
   pub live can_undo = @sitting.can_undo()
@@ -98,13 +110,13 @@ pub helper session(level: Level, kept_moves: [Move], motion: slip, on.change: Ga
   }
 
   // Reports the game, which has just changed, and shows how.
-  fn follow(take change: Change) {
+  fn follow(change: Change) {
     on.change(@game)
     come_to_rest()
-    match take change {
+    match change {
       :slid(slide) => {
         motion.absorb(slide.move)
-        @latest_slide = slide
+        @latest_slide = LatestSlide(slide)
         @talk.start()
       }
 
