@@ -6,14 +6,13 @@ import ./nudge { nudged }
 import ./reach { Obstacle, is_out_of_reach, lost_goals, obstacles, stays_out_of_reach }
 import ./solver { has_true_count }
 import ./talk { talk }
+import ./way_back { WayBack }
 import ./whispers { as_of }
 
 part proofs/dead_end
 
 // It has no obstacles if the game is cornered.
 pub data DeadEnd { spoiling_move: Int, obstacles: List<Obstacle> }
-
-pub type WayBack = undo(count: Int) | start_over
 
 // Whether, after that many of the game's moves, every move that could come next would leak.
 pub spec fn is_cornered(game: Game, m: Int) -> Bool {
@@ -162,6 +161,5 @@ pub fn DeadEnd.way_back(self, move_count: Int, undos_left: Int) -> WayBack {
 
   claim (result is :start_over) == (move_count - undos_left >= @spoiling_move)
 
-  count = move_count - @spoiling_move + 1
-  if count <= undos_left { :undo(count) } else { :start_over }
+  WayBack.over(move_count - @spoiling_move + 1, undos_left)
 }

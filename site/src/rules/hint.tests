@@ -8,9 +8,9 @@ fn after_hints(game: Game, promised: Int) -> Game {
   var sitting = Sitting.resume(game.level, game.moves)
   for left in reverse 1..=promised {
     hint = hint_for(sitting.game, sitting.undos_left)
-    some(:slide(move, moves_left)) = hint else panic("the hints ran out")
-    expect moves_left == left
-    _ = sitting.play(move)
+    some(:go_on(way)) = hint else panic("the hints ran out")
+    expect way.slide_count == left
+    _ = sitting.play(way.first)
   }
 
   sitting.game
@@ -19,7 +19,8 @@ fn after_hints(game: Game, promised: Int) -> Game {
 test "the solution still counts if its line goes the other way round" {
   level = levels[23]
   expect level.solution[0] == row(0, 2)
-  expect hint_for(Game.replay(level, [row(0, -3)]), 1) == :slide(column(2, -1), 4)
+  expect hint_for(Game.replay(level, [row(0, -3)]), 1)
+    == :go_on(WayOn { first: column(2, -1), slide_count: 4 })
 }
 
 test "there's no hint once the game is over" {
@@ -32,16 +33,16 @@ test "after any wandering, following the hints wins when they say that it will" 
   var game = Game(level)
   for move in rng.sample(level.drawer.all_moves(), rng.below(4)) { game.play(move) }
   if game.outcome() != :playing { return }
-  if hint_for(game, game.moves.size) is some(:dead_end(:undo(count))) {
+  if hint_for(game, game.moves.size) is some(:go_back(:dead_end, :undo(count))) {
     game = Game.replay(level, game.moves[..game.moves.size - count])
   }
 
-  if hint_for(game, game.moves.size) is some(:go_back(count)) {
+  if hint_for(game, game.moves.size) is some(:go_back(:no_quick_way, :undo(count))) {
     game = Game.replay(level, game.moves[..game.moves.size - count])
   }
 
-  some(:slide(_, promised)) = hint_for(game, game.moves.size) else panic("going back didn't help")
-  expect after_hints(game, promised).outcome() == :won
+  some(:go_on(way)) = hint_for(game, game.moves.size) else panic("going back didn't help")
+  expect after_hints(game, way.slide_count).outcome() == :won
 }
 
 // The lowest count of a win that adds up to three moves. Any slide may come first, of any distance,
@@ -71,8 +72,8 @@ test "after any wandering, no nearby win has a lower count than the hints lead t
   game = Game.replay(level, rng.sample(level.drawer.all_moves(), rng.between(1, 3)))
   if game.outcome() != :playing { return }
   lowest = lowest_count_nearby(game) else return
-  some(:slide(_, promised)) = hint_for(game, game.moves.size) else panic("it was sent back")
-  won = after_hints(game, promised)
+  some(:go_on(way)) = hint_for(game, game.moves.size) else panic("it was sent back")
+  won = after_hints(game, way.slide_count)
   expect won.outcome() == :won and won.moves.size == lowest
 }
 
@@ -83,36 +84,38 @@ test "a first slide that's a spot off is put right by the hints, for three stars
   off = each(-1, 1)
   game = Game.replay(level, [Move { ..first, distance: first.distance + off }])
   if nudged(game, Move { ..first, distance: -off }) is none { return }
-  some(:slide(_, promised)) = hint_for(game, 1) else panic("it was sent back")
-  won = after_hints(game, promised)
+  some(:go_on(way)) = hint_for(game, 1) else panic("it was sent back")
+  won = after_hints(game, way.slide_count)
   expect won.outcome() == :won and level.stars(won.moves.size) == 3
 }
 
 test "a first move that's as good as the solution's is followed up, in a five-move level" {
   level = levels[21]
   expect level.solution.size == 5 and level.solution[0] != row(0, -1)
-  expect hint_for(Game.replay(level, [row(0, -1)]), 1) is some(:slide(_, 4))
+  expect hint_for(Game.replay(level, [row(0, -1)]), 1) is some(:go_on(WayOn { slide_count: 4, .. }))
 }
 
 test "Undo has only to reach where the solution was left" {
   game = Game.replay(levels[4], [row(2, 2), row(1, 1), row(1, -1)])
   expect lowest_count_nearby(game) is none
-  expect hint_for(game, 2) == :go_back(2) and hint_for(game, 1) == :start_over
+  expect hint_for(game, 2) == :go_back(:no_quick_way, :undo(2))
+  expect hint_for(game, 1) == :go_back(:no_quick_way, :start_over)
 }
 
 test "a way on needs no Undo" {
-  expect hint_for(Game.replay(levels[0], [row(0, 1)]), 0) is some(:slide(_, 1))
+  expect hint_for(Game.replay(levels[0], [row(0, 1)]), 0)
+    is some(:go_on(WayOn { slide_count: 1, .. }))
 }
 
 test "a way on that begins with a nudge is given, even if Undo could reach the solution" {
   game = Game.replay(levels[4], [row(2, 2), column(3, 1), column(3, -1)])
-  expect hint_for(game, each(0, 2)) == :slide(column(3, -1), 4)
+  expect hint_for(game, each(0, 2)) == :go_on(WayOn { first: column(3, -1), slide_count: 4 })
 }
 
 test "at a dead end, Undo has only to take back the spoiling move" {
   game = Game.replay(levels[4], [row(2, 2), column(3, 1), row(2, 1)])
-  expect hint_for(game, each(1, 2, 3)) == :dead_end(:undo(1))
-  expect hint_for(game, 0) == :dead_end(:start_over)
+  expect hint_for(game, each(1, 2, 3)) == :go_back(:dead_end, :undo(1))
+  expect hint_for(game, 0) == :go_back(:dead_end, :start_over)
   cornered = Game.replay(levels[20], [row(0, 1), row(2, -1), column(1, 2)])
-  expect hint_for(cornered, 3) == :dead_end(:undo(1))
+  expect hint_for(cornered, 3) == :go_back(:dead_end, :undo(1))
 }

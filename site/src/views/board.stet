@@ -49,7 +49,7 @@ pub view Board(scene: Scene, grip: hand, motion: slip, hint: Hint?) {
             <Piece scene={scene} utensil={utensil} at={at}/>
           }
         }
-        if hint is some(:slide(move, _)) { <Suggestion drawer={scene.drawer} move={move}/> }
+        if hint is some(:go_on(way)) { <Suggestion drawer={scene.drawer} move={way.first}/> }
         <Flights scene={scene}/>
         <Threads scene={scene}/>
         if scene.outcome == :won { <Confetti/> }

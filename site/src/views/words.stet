@@ -3,9 +3,10 @@ import ../rules/cutlery { Rumor, Utensil }
 import ../rules/dead_end { dead_end_of }
 import ../rules/drawer { Axis, Spot }
 import ../rules/game { Game }
-import ../rules/hint { Hint }
+import ../rules/hint { Hint, Setback, WayOn }
 import ../rules/level { Fact }
 import ../rules/reach { Cover, Obstacle, Slip }
+import ../rules/way_back { WayBack }
 import ../rules/whispers { Whisper }
 import ./scene { Scene }
 
@@ -95,6 +96,20 @@ pub fn description(scene: Scene, spot: Spot) -> Text {
   "{place}: {utensil.called}, a {utensil.kind.name} who has heard {heard}.{newest}"
 }
 
+pub fn advice(hint: Hint) -> Text {
+  match hint {
+    :go_on(way) => how_to_go_on(way)
+    :go_back(setback, way) => "{why_go_back(setback)} {how_to_go_back(way)} and ask again."
+  }
+}
+
+fn how_to_go_on(way: WayOn) -> Text {
+  (line, distance, more) = (way.first.line, way.first.distance, way.slide_count - 1)
+  how_far = "{direction(line.axis, distance > 0)} by {distance.abs()}"
+  rest = if more == 0 { "you’re done" } else { "you can finish in {more} more" }
+  "Slide {line.axis.name} {line.index + 1} {how_far}, and {rest}."
+}
+
 table direction(axis: Axis, is_forward: Bool) -> Str {
   :row    | true  => "right"
   :row    | false => "left"
@@ -102,19 +117,14 @@ table direction(axis: Axis, is_forward: Bool) -> Str {
   :column | false => "up"
 }
 
-pub fn advice(hint: Hint) -> Text {
-  match hint {
-    :go_back(count) =>
-      "There’s no quick way from here. Undo {count.with_noun("move", "moves")} and ask again."
-    :start_over => "There’s no quick way from here. Restart and ask again."
-    :dead_end(:undo(count)) =>
-      "This game can’t be won. Undo {count.with_noun("move", "moves")} and ask again."
-    :dead_end(:start_over) => "This game can’t be won. Restart and ask again."
-    :slide(move, moves_left) => {
-      line = "{move.line.axis.name} {move.line.index + 1}"
-      way = "{direction(move.line.axis, move.distance > 0)} by {move.distance.abs()}"
-      rest = if moves_left == 1 { "you’re done" } else { "you can finish in {moves_left - 1} more" }
-      "Slide {line} {way}, and {rest}."
-    }
+table why_go_back(setback: Setback) -> Str {
+  :no_quick_way => "There’s no quick way from here."
+  :dead_end     => "This game can’t be won."
+}
+
+fn how_to_go_back(way: WayBack) -> Text {
+  match way {
+    :undo(count) => "Undo {count.with_noun("move", "moves")}"
+    :start_over => "Restart"
   }
 }
