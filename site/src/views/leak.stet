@@ -3,8 +3,8 @@ import icons { Icon }
 import ../rules/whispers { Whisper }
 import ../state/session { session }
 import ./figure { Portrait }
+import ./remarks { recollection }
 import ./token { InlineToken }
-import ./words { recollection }
 
 pub view Leak(play: session) {
   // On a narrow screen, the drawer may have scrolled away to make room for this card.

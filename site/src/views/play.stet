@@ -13,9 +13,9 @@ import ./dead_end { DeadEndCard }
 import ./leak { Leak }
 import ./masthead { Masthead }
 import ./plan { Plan }
+import ./remarks { remark_on }
 import ./reminders { Reminders }
 import ./win { Onward, Win }
-import ./words { advice, news, recollection }
 
 pub view Play(level: Level, id: Str, number: Int?, caption: Str, onward: Onward) {
   var kept_moves = kept_games.moves_of(id)
@@ -35,25 +35,7 @@ pub view Play(level: Level, id: Str, number: Int?, caption: Str, onward: Onward)
     if kept_games.take_pick() is some(pick) { @play.reopen(pick.moves) }
   }
 
-  live latest = if @play.taken == :nudge {
-    "{news(@play.game)} Still move {@play.game.moves.size}."
-  } else if @play.taken == :parted_by_talk {
-    "{news(@play.game)} That’s a new move, since the stop on the way changed the talk."
-  } else {
-    news(@play.game)
-  }
-
-  live remark = if @play.hint is some(hint) {
-    advice(hint)
-  } else if @play.recalled is some(:link(link)) {
-    recollection(link)
-  } else if @play.recalled is some(:spoiling(move_number)) {
-    "This is the drawer just after move {move_number}, which led to the dead end."
-  } else if @play.dead_end is some(found) {
-    "{@latest} It’s a dead end since move {found.spoiling_move}."
-  } else {
-    @latest
-  }
+  live remark = remark_on(@play.game, @play.hint, @play.recalled, @play.taken, @play.dead_end)
 
   var keys = shortcuts.Listener()
 
