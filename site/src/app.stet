@@ -5,6 +5,7 @@ import time
 import ./levels/chapters { chapter_of, levels }
 import ./levels/daily
 import ./state/calendar
+import ./state/drawer_ids { day_id, level_id }
 import ./state/kept_games
 import ./state/progress
 import ./state/sound
@@ -45,7 +46,7 @@ view Numbered(number: Int) {
 
   <Play
     level={levels[number - 1]}
-    id={progress.level_id(number)}
+    id={level_id(number)}
     number={number}
     caption="Drawer {number} of {levels.size} · {chapter_of(number)?.title else ""}"
     onward={@onward}
@@ -56,11 +57,5 @@ view Daily(day: time.Date) {
   live level = daily.level_for(day)
   live onward = Onward { label: "The day before", address: "?day={day.plus_days(-1) else day}" }
 
-  <Play
-    level={@level}
-    id={progress.day_id(day)}
-    number={none}
-    caption={locale.date(day)}
-    onward={@onward}
-  />
+  <Play level={@level} id={day_id(day)} number={none} caption={locale.date(day)} onward={@onward}/>
 }

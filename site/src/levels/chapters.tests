@@ -34,7 +34,7 @@ test "each level names only utensils that are in it, and keeps a secret from Pip
 }
 
 // Bests are saved by a level's number. So add new levels at the end, and if an old one has to
-// change, give it a new id in progress.stet.
+// change, give it a new id in drawer_ids.stet.
 test "the first 24 levels stay the puzzles that their bests were saved for" {
   expect fingerprint(levels[..24]) == "11e2fbfd6710"
 }

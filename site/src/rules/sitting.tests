@@ -4,7 +4,7 @@ import ./helpers { level_of }
 import ./whispers { newest }
 
 // Few enough slides that games are often won, lost and refused. `round` is a full turn.
-type Step = right | back | left | down | round | undo | undo_three | redo | restart | reopen
+type Step = right | back | left | down | round | undo | undo_three | redo | restart | resume
 type Steps = List<Step> where it.size <= 40
 
 table slide_of(step: Step) -> Move? {
@@ -62,7 +62,7 @@ test "any mix of slides, Undo, Redo and Restart leaves the game that a list of w
     } else if step == :redo {
       expect (sitting.step_forward() is not none) == (at < games.size - 1)
       at = min(at + 1, games.size - 1)
-    } else if step == :reopen {
+    } else if step == :resume {
       sitting = Sitting.resume(level, next.moves)
       at = if next.outcome() == :won { 0 } else { next.moves.size }
       games = List.filled_by(at + 1, count => Game.replay(level, next.moves[..count]))

@@ -16,16 +16,6 @@ pub fn moves_of(id: Str) -> List<Move> {
   json.try_decode<KeptGame>(text)?.moves else []
 }
 
-// The drawer that was just picked in the menu, and the moves that the menu had read for it. They
-// wait here for that drawer's screen, since another tab may have changed what's kept by now.
-pub data Pick { id: Text, moves: List<Move> }
-
-pub var picked: Pick? = none
-
-pub fn pick(id: Str, moves: [Move]) { @picked = Pick { id, moves } }
-
-pub fn take_pick() -> Pick? { @picked.take() }
-
 pub fn keep(id: Str, game: Game) {
   is_under_way = not game.moves.is_empty() and game.outcome() != :won
   is_kept =

@@ -1,13 +1,11 @@
 // The best result at each level, which is kept in the browser.
 import json { Json }
 import storage
-import time
 import ../levels/chapters { levels }
 import ../levels/daily
 import ../rules/bests
 import ../rules/game { Game }
-
-const day_prefix = "day-"
+import ./drawer_ids { is_day_id, level_id }
 
 data Progress { fewest_moves: Map<Text, Int> = Map() }
 Progress is Json
@@ -44,12 +42,8 @@ fn fewest_possible(id: Str) -> Int {
     if id == level_id(i + 1) { return level.solution.size }
   }
 
-  if id.starts_with(day_prefix) { daily.move_count } else { 1 }
+  if is_day_id(id) { daily.move_count } else { 1 }
 }
-
-pub fn level_id(number: Int) -> Text { "level-{number}" }
-
-pub fn day_id(day: time.Date) -> Text { "{day_prefix}{day}" }
 
 pub fn best(id: Str) -> Int? { @saved.value.fewest_moves.get(id) }
 

@@ -41,6 +41,7 @@ section a:hover, section a[aria-current] {
 [aria-current] .label { background: var(--gold) }
 
 .record { display: flex; align-items: center; gap: 0.5rem }
+.record:empty { display: none }
 
 .kept {
   padding-inline: 0.45rem;

@@ -7,16 +7,15 @@ import ../rules/drawer { Move }
 import ../rules/level { Level }
 import ../rules/sitting { game_to_resume }
 import ../state/calendar
+import ../state/drawer_ids { day_id, level_id }
 import ../state/kept_games
+import ../state/picks
 import ../state/progress
 import ./dialog_header { DialogHeader }
 import ./stars { Stars }
 import ./words { summary }
 
 pub view Menu(current: Int?, on.close) {
-  // This is read each time that the menu opens, so it has what other tabs have played.
-  var kept_moves = List.filled_by(levels.size, i => kept_games.moves_of(progress.level_id(i + 1)))
-
   <dialog.Dialog class="menu" aria-label="Drawers" on.close={on.close()}>
     <DialogHeader title="Pick a drawer" on.close={on.close()}/>
     <div class="chest">
@@ -24,22 +23,16 @@ pub view Menu(current: Int?, on.close) {
         <section>
           <h3>{chapter.title}</h3>
           for number in chapter.first..=chapter.last {
-            <a
+            <DrawerLink
               href="?level={number}"
               aria-current={if number == current { "page" }}
-              on.click={
-                hand_over(event, progress.level_id(number), @kept_moves[number - 1])
-                on.close()
-              }
+              id={level_id(number)}
+              deal={() => levels[number - 1]}
+              stars={progress.stars[number - 1]}
+              on.close={on.close()}
             >
-              <span class="label"><b>{number}</b>" "{levels[number - 1].title}</span>
-              <span class="record">
-                <Stars count={progress.stars[number - 1]}/>
-                if not @kept_moves[number - 1].is_empty() {
-                  <KeptGame level={levels[number - 1]} moves={@kept_moves[number - 1]}/>
-                }
-              </span>
-            </a>
+              <b>{number}</b>" "{levels[number - 1].title}
+            </DrawerLink>
           }
         </section>
       }
@@ -52,27 +45,37 @@ pub view Menu(current: Int?, on.close) {
 }
 
 view Today(day: time.Date, on.close) {
-  var moves = kept_games.moves_of(progress.day_id(day))
-
-  <a
+  <DrawerLink
     href="?day={day}"
-    on.click={
-      hand_over(event, progress.day_id(day), @moves)
-      on.close()
-    }
+    id={day_id(day)}
+    deal={() => daily.level_for(day)}
+    stars={none}
+    on.close={on.close()}
   >
-    <span class="label">
-      <b>"Today’s junk drawer"</b>
-      if progress.best(progress.day_id(day)) is some(count) { " · done in {count}" }
-    </span>
-    // Dealing a day's drawer takes a while, so that's done only if it has a game.
-    if not @moves.is_empty() { <KeptGame level={daily.level_for(day)} moves={@moves}/> }
-  </a>
+    <b>"Today’s junk drawer"</b>
+    if progress.best(day_id(day)) is some(count) { " · done in {count}" }
+  </DrawerLink>
 }
 
-// With one of these keys down, the browser takes the link elsewhere, and this tab's game stays.
-fn hand_over(click: PointerEvent, id: Str, moves: [Move]) {
-  if not (click.ctrl or click.meta or click.shift or click.alt) { kept_games.pick(id, moves) }
+// Shows how a drawer's kept game stands, and opens that very game when it's picked.
+view DrawerLink(id: Str, deal: fn() -> Level, stars: Int?, children: view(), on.close, ...a) {
+  // This is read each time that the menu opens, so it has what other tabs have played.
+  var moves = kept_games.moves_of(id)
+
+  fn follow(click: PointerEvent) {
+    // With one of these keys down, the browser takes the link elsewhere, and this tab's game stays.
+    if not (click.ctrl or click.meta or click.shift or click.alt) { picks.hand_over(id, @moves) }
+    on.close()
+  }
+
+  <a on.click={follow(event)} ...>
+    <span class="label">children()</span>
+    <span class="record">
+      if stars is some(count) { <Stars count={count}/> }
+      // Dealing a day's drawer takes a while, so that's done only if it has a game.
+      if not @moves.is_empty() { <KeptGame level={deal()} moves={@moves}/> }
+    </span>
+  </a>
 }
 
 view KeptGame(level: Level, moves: [Move]) {

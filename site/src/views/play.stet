@@ -3,6 +3,7 @@ import widgets/shortcuts
 import ../rules/level { Level }
 import ../state/hand { hand }
 import ../state/kept_games
+import ../state/picks
 import ../state/progress
 import ../state/session { session }
 import ../state/gliding
@@ -31,8 +32,8 @@ pub view Play(level: Level, id: Str, number: Int?, caption: Str, onward: Onward)
   live grip = hand(@play, @motion)
 
   task follow_menu {
-    run while kept_games.picked?.id == id
-    if kept_games.take_pick() is some(pick) { @play.reopen(pick.moves) }
+    run while picks.is_waiting_for(id)
+    if picks.take_moves() is some(moves) { @play.reopen(moves) }
   }
 
   live remark = remark_on(@play.game, @play.hint, @play.recalled, @play.taken, @play.dead_end)
