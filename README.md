@@ -194,9 +194,10 @@ and on which move. The claims are in site/src/rules, unless another folder is na
   heard it, each with its newest. A tangled one's names just the spoons who know it, each with what
   it would let slip to that listener. (dead_end.stet, reach.stet)
 - **A hint passes over no lower count.** There's a hint just while the game is on. Off the solution,
-  its slide begins the way that the rules above ask for, which wins in as many slides as it says. It
-  never sends the player back while there's such a way. These claims take each nudge by its shorter
-  way round. (hint.stet)
+  its slide begins a way that wins at the lowest count, in as many slides as it says, and is a nudge
+  only if that beats every way without one. It never sends the player back while there's a win in
+  three more moves or for three stars. These claims allow for one nudge first, by its shorter way
+  round. (hint.stet)
 - **A hint asks for no more Undos than are left,** or than moves were made, and for a Restart only
   when they're too few. It says that a game can't be won just at a dead end, where its Undos, like
   the card's, take back the spoiling move and nothing earlier. (hint.stet, dead_end.stet)
